@@ -1,0 +1,27 @@
+import server/scenarios { anonymous, kill, start }
+import ./gym { head, hire, named, refusal, with_server }
+
+test "only the head setter adds setters, and their tokens outlast a crash" with scenarios {
+  with_server(() => {
+    ann = hire("ann")
+    kill()
+    start([])
+    expect ann.post("/setters", named("bo")).status() == 403
+    expect anonymous().post("/setters", named("bo")).status() == 401
+    stranger = anonymous().with_header("authorization", "Bearer [REDACTED]")
+    expect stranger.post("/setters", named("bo")).status() == 401
+  })
+}
+
+test "a setter's name is plain, and is nobody else's" with scenarios {
+  with_server(() => {
+    _ = hire("ann")
+    for name in ["ann", "head"] {
+      expect refusal(head().post("/setters", named(name))) == "409 name_taken"
+    }
+
+    for name in ["", "Ann", "a/b", "key:1", "a".repeat(65)] {
+      expect head().post("/setters", named(name)).status() == 400
+    }
+  })
+}
