@@ -3,14 +3,23 @@ import codec
 import error
 import json { Json }
 import server/auth
-import server/http { Created, Reply, Request, Response, Staff }
+import server/http { Created, Reply, Request, Response, SignedIn, Staff }
 import server/verbs { Verbs }
 import ./access
 import ./state { database, head_name, Name, Setter }
 
-pub fn add_routes(edit router: http.Router<Text>) { router.write("POST /setters", add) }
+pub fn add_routes(edit router: http.Router<Text>) {
+  router.read("GET /setters", list)
+  router.write("POST /setters", add)
+  router.write("DELETE /setters/:name", remove)
+}
 
 data NamedSetter is Json { name: Name }
+data SetterList is Json { setters: List<Text> }
+
+fn list(_: SignedIn<Text>, request: Request) -> SetterList {
+  database.read(request, state => SetterList { setters: state.setters.all().keys() })
+}
 
 // Only the token's hash is saved, so this is the one time that it's shown.
 fn add(caller: Staff<Text>, request: Request, new: NamedSetter) -> Response {
@@ -23,5 +32,17 @@ fn add(caller: Staff<Text>, request: Request, new: NamedSetter) -> Response {
 
     state.setters.insert(new.name, Setter { token_hash: codec.hex(token.hash) })
     Created(new).respond().with_token("token", token)
+  })
+}
+
+fn remove(caller: Staff<Text>, request: Request, name: Name) -> Response {
+  database.write(request, caller, (state, tx) => {
+    access.require_head(tx)
+    if not state.setters.has(name) { fail error.not_found("there's no such setter") }
+    state.setters.remove(name)
+
+    // A later setter may get this name, and mustn't be sent this one's stored replies.
+    tx.withhold_stored_responses(name)
+    http.empty(204)
   })
 }

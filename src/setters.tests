@@ -25,3 +25,17 @@ test "a setter's name is plain, and is nobody else's" with scenarios {
     }
   })
 }
+
+test "a removed setter's token stays dead, even if the name is used again" with scenarios {
+  with_server(() => {
+    (ann, bo) = (hire("ann"), hire("bo"))
+    expect bo.delete("/setters/ann").status() == 403
+    expect head().delete("/setters/ann").status() == 204
+    expect head().delete("/setters/ann").status() == 404
+    expect bo.get("/setters").json_at("setters") == `["bo"]`
+
+    new_ann = hire("ann")
+    expect ann.get("/setters").status() == 401
+    expect new_ann.get("/setters").status() == 200
+  })
+}

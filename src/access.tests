@@ -1,0 +1,25 @@
+// These tests find each route by themselves, including any that's added later.
+import server/access_test { Customer }
+import server/request_search
+import server/scenarios
+import ./gym { head, hire, with_server }
+
+// Everyone works in one gym, so the test's two "customers" are just two crews of setters.
+fn set_up_crew(name: Str) -> Customer {
+  (setter, leaver) = (hire(name), hire("{name}-leaver"))
+  _ = head().delete("/setters/{name}-leaver")
+  Customer {
+    people: [head(), setter],
+    refused: [(setter, "POST PUT DELETE /setters/*"), (leaver, "/* except /healthz")],
+  }
+}
+
+test "each route refuses those who may not use it" with scenarios {
+  set_time_limit(5m)
+  access_test.run(with_server, set_up_crew, [:shared("/*")])
+}
+
+test "no sequence of requests breaks a rule" (seed: request_search.Seed) with scenarios {
+  set_time_limit(5m)
+  request_search.run(with_server, seed, set_up_crew)
+}
