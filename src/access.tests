@@ -2,15 +2,21 @@
 import server/access_test { Customer }
 import server/request_search
 import server/scenarios
-import ./gym { head, hire, with_server }
+import ./gym { add_row, head, hire, with_server }
 
 // Everyone works in one gym, so the test's two "customers" are just two crews of setters.
 fn set_up_crew(name: Str) -> Customer {
   (setter, leaver) = (hire(name), hire("{name}-leaver"))
   _ = head().delete("/setters/{name}-leaver")
+  (left, right) = ("{name}-left", "{name}-right")
+  add_row([left, right, "{name}-spare"])
   Customer {
     people: [head(), setter],
-    refused: [(setter, "POST PUT DELETE /setters/*"), (leaver, "/* except /healthz")],
+    refused: [
+      (setter, "POST PUT DELETE /setters/*"),
+      (setter, "POST PUT DELETE /lines/*"),
+      (leaver, "/* except /healthz"),
+    ],
   }
 }
 

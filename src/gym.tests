@@ -21,3 +21,13 @@ pub fn hire(name: Str) -> TestClient {
 
 // A refusal's status and code, as in "409 name_taken".
 pub fn refusal(reply: Reply) -> Text { "{reply.status()} {reply.text_at("error")}" }
+
+pub fn join(name: Str, other: Str) -> Reply { head().put("/lines/{name}/neighbors/{other}", "") }
+
+// Adds these lines side by side, so that each is a neighbor of the next.
+pub fn add_row(names: [Str]) {
+  for at, name in names {
+    expect head().post("/lines", named(name)).status() == 201
+    if at > 0 { expect join(names[at - 1], name).status() == 204 }
+  }
+}

@@ -12,11 +12,13 @@ import server/config
 import server/http
 import server/saved_state
 import ./access
+import ./lines
 import ./setters
 import ./state { database, head_role }
 
 fn add_routes(edit router: http.Router<Text>) {
   setters.add_routes(edit router)
+  lines.add_routes(edit router)
   router.health("/healthz", () => true)
 }
 

@@ -23,13 +23,38 @@ pub SetterIndexes is store.Indexes<Text, Setter> {
   fn add_keys(edit self, _name: Text, setter: Setter) { @token.add_unique(setter.token_hash) }
 }
 
+// A position on the wall where a route can go.
+pub data Line { neighbors: List<Text> = [] }
+
 pub type State {
   pub setters: store.Table<Text, Setter, store.InMemory, SetterIndexes> = store.Table(),  // by name
+  pub lines: store.Table<Text, Line> = store.Table(),                                     // by name
 }
 
 pub State is store.Tables
 
 pub const database = saved_state.Database<State>.new()
+
+// Whether `name` lists `other` as its neighbor.
+pub fn State.borders(self, name: Str, other: Str) -> Bool {
+  @lines.get(name) is some(line) and line.neighbors.has(other)
+}
+
+// What's true of every state that the server can reach. The rules only see the rows that a change
+// touches, and this is about all of them.
+pub spec fn State.is_valid(self) -> Bool { @neighbors_are_mutual() }
+
+pub spec fn State.neighbors_are_mutual(self) -> Bool {
+  every name: Text, other: Text {
+    if @are_linked(name, other) { name != other and @are_linked(other, name) }
+  }
+}
+
+pub spec fn State.are_linked(self, name: Str, other: Str) -> Bool {
+  @lines.row(name) is some(line) and line.neighbors.has(other)
+}
+
+pub proof fn new_state_is_valid() { claim State {}.is_valid() }
 
 pub State is saved_state.Stored {
   // A setter may be removed while their request is waiting for its turn.
@@ -41,7 +66,7 @@ pub State is saved_state.Stored {
   // These are guarded at every change, and proved for every route.
   fn rules(before: State, after: State, edit tx: Tx) {
     // A new table won't compile until it's listed here.
-    State { setters } = after
+    State { setters, lines } = after
     is_head = tx.role == head_role
 
     kept_staffing = tx.keeps_rule(
@@ -49,5 +74,25 @@ pub State is saved_state.Stored {
       setters.all_changes(before.setters, (_, _, _) => is_head),
     )
     proved require kept_staffing
+
+    kept_layout = tx.keeps_rule(
+      "only the head setter lays out the wall",
+      lines.all_changes(before.lines, (_, _, _) => is_head),
+    )
+    proved require kept_layout
+
+    are_mutual = lines.all_changes(before.lines, (name, old_line, new_line) => {
+      (new_line?.neighbors else []).all(other => other != name and after.borders(other, name))
+        and (old_line?.neighbors else []).all(
+          other => after.borders(name, other) == after.borders(other, name)
+        )
+    })
+
+    tx.guard_rule("a line is its neighbor's neighbor", are_mutual)
+
+    if not tx.skips_proof {
+      proved require if before.is_valid() { after.is_valid() }
+      proved require if before.is_valid() { are_mutual }
+    }
   }
 }

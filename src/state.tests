@@ -4,6 +4,9 @@
 fn gym() -> State {
   var state = State {}
   state.setters.put("ann", Setter { token_hash: "a" })
+  state.lines.put("a", Line { neighbors: ["b"] })
+  state.lines.put("b", Line { neighbors: ["a"] })
+  state.lines.put("c", Line {})
   state
 }
 
@@ -22,4 +25,18 @@ test "only the head setter adds or removes a setter" {
   expect broken_rule("head", state => state.setters.remove("ann")) == ""
   expect broken_rule("bo", state => state.setters.remove("ann")) == rule
   expect broken_rule("ann", state => state.setters.put("bo", Setter { token_hash: "b" })) == rule
+}
+
+test "only the head setter lays out the wall" {
+  rule = "only the head setter lays out the wall"
+  expect broken_rule("head", state => state.lines.put("d", Line {})) == ""
+  expect broken_rule("ann", state => state.lines.put("d", Line {})) == rule
+}
+
+test "a line is its neighbor's neighbor" {
+  rule = "a line is its neighbor's neighbor"
+  expect broken_rule("head", state => state.lines.put("c", Line { neighbors: ["a"] })) == rule
+  expect broken_rule("head", state => state.lines.put("c", Line { neighbors: ["c"] })) == rule
+  expect broken_rule("head", state => state.lines.put("a", Line {})) == rule
+  expect broken_rule("head", state => state.lines.remove("a")) == rule
 }

@@ -1,0 +1,44 @@
+import server/scenarios
+import ./gym { add_row, head, hire, join, named, refusal, with_server }
+
+fn neighbors_of(name: Str) -> Text { head().get("/lines/{name}").json_at("neighbors") }
+
+test "neighbors are linked and unlinked on both sides" with scenarios {
+  with_server(() => {
+    add_row(["a", "b", "c"])
+    expect join("b", "a").status() == 204  // They're neighbors already.
+    expect neighbors_of("a") == `["b"]` and neighbors_of("b") == `["a","c"]`
+
+    expect head().delete("/lines/c/neighbors/b").status() == 204
+    expect neighbors_of("b") == `["a"]` and neighbors_of("c") == "[]"
+    expect hire("ann").get("/lines").int_at("lines.size") == 3
+  })
+}
+
+test "a line has its own name, and its neighbors are other lines" with scenarios {
+  with_server(() => {
+    add_row(["a"])
+    expect refusal(head().post("/lines", named("a"))) == "409 name_taken"
+    expect join("a", "a").status() == 400
+    expect join("a", "z").status() == 404 and join("z", "a").status() == 404
+    expect neighbors_of("a") == "[]"
+  })
+}
+
+test "a removed line is nobody's neighbor" with scenarios {
+  with_server(() => {
+    add_row(["a", "b", "c"])
+    expect head().delete("/lines/b").status() == 204
+    expect head().get("/lines/b").status() == 404
+    expect neighbors_of("a") == "[]" and neighbors_of("c") == "[]"
+  })
+}
+
+test "a line has at most 32 neighbors" with scenarios {
+  with_server(() => {
+    for i in 0..=33 { add_row(["line-{i}"]) }
+    for i in 1..=32 { expect join("line-0", "line-{i}").status() == 204 }
+    expect refusal(join("line-33", "line-0")) == "409 too_many_neighbors"
+    expect neighbors_of("line-33") == "[]"
+  })
+}
