@@ -10,11 +10,12 @@ fn set_up_crew(name: Str) -> Customer {
   _ = head().delete("/setters/{name}-leaver")
   (left, right) = ("{name}-left", "{name}-right")
   add_row([left, right, "{name}-spare"])
+  expect setter.put("/lines/{left}/claim", "").status() == 204
   Customer {
     people: [head(), setter],
     refused: [
       (setter, "POST PUT DELETE /setters/*"),
-      (setter, "POST PUT DELETE /lines/*"),
+      (setter, "POST PUT DELETE /lines/* except /lines/:name/claim"),
       (leaver, "/* except /healthz"),
     ],
   }

@@ -31,3 +31,11 @@ pub fn add_row(names: [Str]) {
     if at > 0 { expect join(names[at - 1], name).status() == 204 }
   }
 }
+
+pub fn claim_as(setter: TestClient, line: Str) -> Reply { setter.put("/lines/{line}/claim", "") }
+
+// Returns "" if nobody has claimed the line.
+pub fn holder_of(line: Str) -> Text {
+  shown = head().get("/lines/{line}")
+  if shown.json_at("claimed_by") == "null" { "" } else { shown.text_at("claimed_by") }
+}

@@ -23,13 +23,17 @@ pub fn find(state: State, name: Str) -> Line {
   state.lines.get(name) else fail error.not_found("there's no such line")
 }
 
-data LineView { name: Text, neighbors: List<Text> }
+data LineView { name: Text, neighbors: List<Text>, claimed_by: Text? }
 LineView is Json { writes_null = true }
 
 data LineList is Json { lines: List<LineView> }
 
 fn view(state: State, name: Str) -> LineView {
-  LineView { name, neighbors: find(state, name).neighbors.sorted() }
+  LineView {
+    name,
+    neighbors: find(state, name).neighbors.sorted(),
+    claimed_by: state.claims.get(name)?.setter,
+  }
 }
 
 // This isn't sent in pages, so that a client sees the whole wall as it was at one moment.
@@ -64,6 +68,10 @@ fn add(caller: Staff<Text>, request: Request, new: NewLine) -> Response {
 fn remove(caller: Staff<Text>, request: Request, name: Name) -> Response {
   database.write(request, caller, (state, tx) => {
     access.require_head(tx)
+    if state.claims.has(name) {
+      fail error.conflict("that line is claimed", code: "line_in_use")
+    }
+
     unlink_all(edit state, name)
     state.lines.remove(name)
     http.empty(204)

@@ -12,6 +12,7 @@ import server/config
 import server/http
 import server/saved_state
 import ./access
+import ./claims
 import ./lines
 import ./setters
 import ./state { database, head_role }
@@ -19,6 +20,7 @@ import ./state { database, head_role }
 fn add_routes(edit router: http.Router<Text>) {
   setters.add_routes(edit router)
   lines.add_routes(edit router)
+  claims.add_routes(edit router)
   router.health("/healthz", () => true)
 }
 

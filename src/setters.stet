@@ -6,6 +6,7 @@ import server/auth
 import server/http { Created, Reply, Request, Response, SignedIn, Staff }
 import server/verbs { Verbs }
 import ./access
+import ./claims
 import ./state { database, head_name, Name, Setter }
 
 pub fn add_routes(edit router: http.Router<Text>) {
@@ -40,6 +41,7 @@ fn remove(caller: Staff<Text>, request: Request, name: Name) -> Response {
     access.require_head(tx)
     if not state.setters.has(name) { fail error.not_found("there's no such setter") }
     state.setters.remove(name)
+    claims.release_all(edit state, name)
 
     // A later setter may get this name, and mustn't be sent this one's stored replies.
     tx.withhold_stored_responses(name)

@@ -26,9 +26,19 @@ pub SetterIndexes is store.Indexes<Text, Setter> {
 // A position on the wall where a route can go.
 pub data Line { neighbors: List<Text> = [] }
 
+pub data Claim { setter: Text }
+pub data ClaimIndexes { setter: store.Index<Text> }
+
+pub ClaimIndexes is store.Indexes<Text, Claim> {
+  fn add_keys(edit self, _line: Text, held: Claim) { @setter.add(held.setter) }
+}
+
 pub type State {
   pub setters: store.Table<Text, Setter, store.InMemory, SetterIndexes> = store.Table(),  // by name
   pub lines: store.Table<Text, Line> = store.Table(),                                     // by name
+
+  // These are keyed by line, so a line has at most one.
+  pub claims: store.Table<Text, Claim, store.InMemory, ClaimIndexes> = store.Table(),
 }
 
 pub State is store.Tables
@@ -66,7 +76,7 @@ pub State is saved_state.Stored {
   // These are guarded at every change, and proved for every route.
   fn rules(before: State, after: State, edit tx: Tx) {
     // A new table won't compile until it's listed here.
-    State { setters, lines } = after
+    State { setters, lines, claims } = after
     is_head = tx.role == head_role
 
     kept_staffing = tx.keeps_rule(
@@ -89,6 +99,27 @@ pub State is saved_state.Stored {
     })
 
     tx.guard_rule("a line is its neighbor's neighbor", are_mutual)
+
+    claims_are_respected = claims.all_changes(before.claims, (_, old_claim, new_claim) => {
+      match (old_claim?.setter, new_claim?.setter) {
+        (none, some(taker)) => taker == tx.user_id
+        (some(holder), none) => holder == tx.user_id or is_head
+        (holder, next_holder) => holder == next_holder
+      }
+    })
+
+    kept_claims = tx.keeps_rule("nobody takes over another setter's claim", claims_are_respected)
+    proved require kept_claims
+
+    kept_lines_in_use = tx.keeps_rule(
+      "only a line that exists is in use",
+      claims.all_changes(before.claims, (name, _, held) => held is none or lines.has(name))
+        and lines.all_changes(
+          before.lines,
+          (name, _, line) => line is not none or not claims.has(name),
+        ),
+    )
+    proved require kept_lines_in_use
 
     if not tx.skips_proof {
       proved require if before.is_valid() { after.is_valid() }

@@ -7,6 +7,7 @@ fn gym() -> State {
   state.lines.put("a", Line { neighbors: ["b"] })
   state.lines.put("b", Line { neighbors: ["a"] })
   state.lines.put("c", Line {})
+  state.claims.put("a", Claim { setter: "ann" })
   state
 }
 
@@ -39,4 +40,22 @@ test "a line is its neighbor's neighbor" {
   expect broken_rule("head", state => state.lines.put("c", Line { neighbors: ["c"] })) == rule
   expect broken_rule("head", state => state.lines.put("a", Line {})) == rule
   expect broken_rule("head", state => state.lines.remove("a")) == rule
+}
+
+test "nobody takes over another setter's claim" {
+  rule = "nobody takes over another setter's claim"
+  for_bo = Claim { setter: "bo" }
+  expect broken_rule("bo", state => state.claims.put("c", for_bo)) == ""
+  expect broken_rule("ann", state => state.claims.put("c", for_bo)) == rule
+  expect broken_rule(each("bo", "head"), state => state.claims.put("a", for_bo)) == rule
+  expect broken_rule("bo", state => state.claims.remove("a")) == rule
+}
+
+test "only a line that exists is in use" {
+  rule = "only a line that exists is in use"
+  expect broken_rule("bo", state => state.claims.put("z", Claim { setter: "bo" })) == rule
+  expect broken_rule("head", state => {
+    state.claims.put("c", Claim { setter: "head" })
+    state.lines.remove("c")
+  }) == rule
 }

@@ -1,0 +1,57 @@
+// Claiming a line, and letting it go.
+import error
+import server/http { Request, Response, SignedIn }
+import server/saved_state { Tx }
+import server/verbs { Verbs }
+import ./lines
+import ./state { Claim, database, head_role, Name, State }
+
+pub fn add_routes(edit router: http.Router<Text>) {
+  router.write("PUT /lines/:name/claim", put_claim)
+  router.write("DELETE /lines/:name/claim", delete_claim)
+}
+
+fn put_claim(caller: SignedIn<Text>, request: Request, name: Name) -> Response {
+  database.write(request, caller, (state, tx) => {
+    claim_line(edit state, tx.user_id, name)
+    http.empty(204)
+  })
+}
+
+fn delete_claim(caller: SignedIn<Text>, request: Request, name: Name) -> Response {
+  database.write(request, caller, (state, tx) => {
+    release(edit state, tx, name)
+    http.empty(204)
+  })
+}
+
+fn claim_line(edit state: State, setter: Str, name: Str) {
+  // The rules would hold if every claim were refused, so this says when one is granted.
+  claim succeeds
+    == (state.lines.row(name) is not none
+      and ((old state).claims.row(name) is none or (old state).claims.row(name)?.setter == setter))
+  claim if succeeds { state.claims.row(name)?.setter == setter }
+
+  _ = lines.find(state, name)
+  if state.claims.get(name) is some(held) {
+    if held.setter == setter { return }
+    fail error.conflict("another setter has claimed that line", code: "already_claimed")
+  }
+
+  state.claims.insert(name, Claim { setter })
+}
+
+fn release(edit state: State, tx: Tx, name: Str) {
+  held = state.claims.get(name) else fail error.not_found("there's no such claim")
+  if held.setter != tx.user_id and tx.role != head_role {
+    fail error.forbidden("that claim is another setter's", code: "not_yours")
+  }
+
+  state.claims.remove(name)
+}
+
+pub fn release_all(edit state: State, setter: Str) {
+  for name in state.claims.all_with_key(it => it.setter, setter).keys() {
+    state.claims.remove(name)
+  }
+}
