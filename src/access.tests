@@ -16,6 +16,7 @@ fn set_up_crew(name: Str) -> Customer {
     refused: [
       (setter, "POST PUT DELETE /setters/*"),
       (setter, "POST PUT DELETE /lines/* except /lines/:name/claim"),
+      (setter, "PUT /bands/*"),
       (leaver, "/* except /healthz"),
     ],
   }

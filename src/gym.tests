@@ -39,3 +39,7 @@ pub fn holder_of(line: Str) -> Text {
   shown = head().get("/lines/{line}")
   if shown.json_at("claimed_by") == "null" { "" } else { shown.text_at("claimed_by") }
 }
+
+pub fn put_minimum(band: Str, minimum: Int) -> Reply {
+  head().put("/bands/{band}", json.object().put("minimum", minimum).finish())
+}

@@ -12,6 +12,7 @@ import server/config
 import server/http
 import server/saved_state
 import ./access
+import ./bands
 import ./claims
 import ./lines
 import ./setters
@@ -21,6 +22,7 @@ fn add_routes(edit router: http.Router<Text>) {
   setters.add_routes(edit router)
   lines.add_routes(edit router)
   claims.add_routes(edit router)
+  bands.add_routes(edit router)
   router.health("/healthz", () => true)
 }
 

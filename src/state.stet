@@ -2,6 +2,7 @@
 import error
 import server/saved_state { Tx }
 import server/store
+import ./grades { Band }
 
 pub const setter_role = 0
 pub const head_role = 1
@@ -33,9 +34,12 @@ pub ClaimIndexes is store.Indexes<Text, Claim> {
   fn add_keys(edit self, _line: Text, held: Claim) { @setter.add(held.setter) }
 }
 
+pub type Minimum = Int where it >= 0
+
 pub type State {
   pub setters: store.Table<Text, Setter, store.InMemory, SetterIndexes> = store.Table(),  // by name
-  pub lines: store.Table<Text, Line> = store.Table(),                                     // by name
+  pub lines: store.Table<Text, Line> = store.Table(),  // by name
+  pub minimums: store.Table<Text, Minimum> = store.Table(),  // by the band's name
 
   // These are keyed by line, so a line has at most one.
   pub claims: store.Table<Text, Claim, store.InMemory, ClaimIndexes> = store.Table(),
@@ -49,6 +53,8 @@ pub const database = saved_state.Database<State>.new()
 pub fn State.borders(self, name: Str, other: Str) -> Bool {
   @lines.get(name) is some(line) and line.neighbors.has(other)
 }
+
+pub fn State.minimum(self, band: Band) -> Minimum { @minimums.get(band.name) else 0 }
 
 // What's true of every state that the server can reach. The rules only see the rows that a change
 // touches, and this is about all of them.
@@ -76,7 +82,7 @@ pub State is saved_state.Stored {
   // These are guarded at every change, and proved for every route.
   fn rules(before: State, after: State, edit tx: Tx) {
     // A new table won't compile until it's listed here.
-    State { setters, lines, claims } = after
+    State { setters, lines, minimums, claims } = after
     is_head = tx.role == head_role
 
     kept_staffing = tx.keeps_rule(
@@ -90,6 +96,12 @@ pub State is saved_state.Stored {
       lines.all_changes(before.lines, (_, _, _) => is_head),
     )
     proved require kept_layout
+
+    kept_minimums = tx.keeps_rule(
+      "only the head setter chooses a minimum",
+      minimums.all_changes(before.minimums, (_, _, _) => is_head),
+    )
+    proved require kept_minimums
 
     are_mutual = lines.all_changes(before.lines, (name, old_line, new_line) => {
       (new_line?.neighbors else []).all(other => other != name and after.borders(other, name))

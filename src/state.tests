@@ -8,6 +8,7 @@ fn gym() -> State {
   state.lines.put("b", Line { neighbors: ["a"] })
   state.lines.put("c", Line {})
   state.claims.put("a", Claim { setter: "ann" })
+  state.minimums.put("beginner", 1)
   state
 }
 
@@ -58,4 +59,11 @@ test "only a line that exists is in use" {
     state.claims.put("c", Claim { setter: "head" })
     state.lines.remove("c")
   }) == rule
+}
+
+test "only the head setter chooses a minimum" {
+  rule = "only the head setter chooses a minimum"
+  expect broken_rule("head", state => state.minimums.put("beginner", 0)) == ""
+  expect broken_rule("ann", state => state.minimums.put("beginner", 0)) == rule
+  expect broken_rule("ann", state => state.minimums.remove("beginner")) == rule
 }

@@ -1,0 +1,39 @@
+// The fewest routes that each grade band should have.
+import json { Json }
+import server/http { Request, Response, SignedIn, Staff }
+import server/verbs { Verbs }
+import ./access
+import ./grades { Band, Grade }
+import ./state { database, Minimum, State }
+
+pub fn add_routes(edit router: http.Router<Text>) {
+  router.read("GET /bands", list)
+  router.write("PUT /bands/:band", set_minimum)
+}
+
+data BandView is Json { name: Band, easiest: Grade, hardest: Grade, minimum: Minimum }
+data BandList is Json { bands: List<BandView> }
+
+fn view(state: State, band: Band) -> BandView {
+  BandView {
+    name: band,
+    easiest: band.easiest,
+    hardest: band.hardest,
+    minimum: state.minimum(band),
+  }
+}
+
+fn list(_: SignedIn<Text>, request: Request) -> BandList {
+  database.read(request, state => BandList { bands: Band.all.map(band => view(state, band)) })
+}
+
+data NewMinimum is Json { minimum: Minimum }
+
+// A minimum may be more than the wall has, since that's how a new gym sets its targets.
+fn set_minimum(caller: Staff<Text>, request: Request, band: Band, new: NewMinimum) -> Response {
+  database.write(request, caller, (state, tx) => {
+    access.require_head(tx)
+    state.minimums.put(band.name, new.minimum)
+    http.json_of(200, view(state, band))
+  })
+}
