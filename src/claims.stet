@@ -4,6 +4,7 @@ import server/http { Request, Response, SignedIn }
 import server/saved_state { Tx }
 import server/verbs { Verbs }
 import ./lines
+import ./planning
 import ./state { Claim, database, head_role, Name, State }
 
 pub fn add_routes(edit router: http.Router<Text>) {
@@ -47,6 +48,7 @@ fn release(edit state: State, tx: Tx, name: Str) {
     fail error.forbidden("that claim is another setter's", code: "not_yours")
   }
 
+  if held.reset is some(id) { fail planning.in_pending_reset(name, id) }
   state.claims.remove(name)
 }
 

@@ -43,3 +43,25 @@ pub fn holder_of(line: Str) -> Text {
 pub fn put_minimum(band: Str, minimum: Int) -> Reply {
   head().put("/bands/{band}", json.object().put("minimum", minimum).finish())
 }
+
+// Writes a plan's JSON. A route is written as "red V3", and "" strips the line.
+pub fn plan_of(changes: [(Str, Str)]) -> Text {
+  entries = changes.map(((line, route)) => {
+    (color, grade) = route.cut_text(" V")
+    value = if grade is some(number) {
+      "\{\"color\":\"{color}\",\"grade\":{number}}"
+    } else {
+      "null"
+    }
+
+    "{json.quote(line)}:{value}"
+  })
+
+  "\{\"lines\":\{{entries.join(",")}}}"
+}
+
+// Claims the lines, proposes the reset and returns its id.
+pub fn propose_as(setter: TestClient, changes: [(Str, Str)]) -> Text {
+  for (line, _) in changes { expect claim_as(setter, line).status() == 204 }
+  setter.post("/resets", plan_of(changes)).text_at("id")
+}

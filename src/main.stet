@@ -15,6 +15,8 @@ import ./access
 import ./bands
 import ./claims
 import ./lines
+import ./refusals
+import ./resets
 import ./setters
 import ./state { database, head_role }
 
@@ -23,6 +25,7 @@ fn add_routes(edit router: http.Router<Text>) {
   lines.add_routes(edit router)
   claims.add_routes(edit router)
   bands.add_routes(edit router)
+  resets.add_routes(edit router)
   router.health("/healthz", () => true)
 }
 
@@ -40,7 +43,7 @@ pub fn main() {
   host = settings.host("HOST") else "127.0.0.1"
   port = settings.port("PORT") else 8080
   head_token = read_head_token()
-  http_config = http.Config { max_body: 65_536, staff_role: head_role }
+  http_config = http.Config { max_body: 1 << 20, staff_role: head_role }
 
   // Check the settings first, since opening the data may upgrade it, and that can't be undone.
   http_config.validate(host)
@@ -51,7 +54,7 @@ pub fn main() {
         port,
         http_config,
         request => access.sign_in(request, head_token),
-        http.coded_errors,
+        refusals.respond,
         add_routes,
         store: database.upkeep(),
       )

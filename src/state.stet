@@ -1,8 +1,9 @@
 // The stored data, and the rules that every change to it follows.
 import error
+import json { Json }
 import server/saved_state { Tx }
 import server/store
-import ./grades { Band }
+import ./grades { Band, Grade }
 
 pub const setter_role = 0
 pub const head_role = 1
@@ -27,7 +28,31 @@ pub SetterIndexes is store.Indexes<Text, Setter> {
 // A position on the wall where a route can go.
 pub data Line { neighbors: List<Text> = [] }
 
-pub data Claim { setter: Text }
+// The colors are a fixed list, so that two spellings of one can't end up side by side.
+pub type Color =
+  | red
+  | orange
+  | yellow
+  | green
+  | teal
+  | blue
+  | purple
+  | pink
+  | brown
+  | black
+  | gray
+  | white
+
+pub data Route is Json { color: Color, grade: Grade }
+
+// What a reset leaves on each of its lines, which is a new route or, if it only strips, none.
+pub type Plan = Map<Text, Route?>
+
+pub type Status = pending | approved | rejected | withdrawn
+pub data Reset { setter: Text, plan: Plan, proposed_at: Moment, status: Status = :pending }
+
+// `reset` is the id of the pending reset that this line is in.
+pub data Claim { setter: Text, reset: Text? = none }
 pub data ClaimIndexes { setter: store.Index<Text> }
 
 pub ClaimIndexes is store.Indexes<Text, Claim> {
@@ -40,6 +65,7 @@ pub type State {
   pub setters: store.Table<Text, Setter, store.InMemory, SetterIndexes> = store.Table(),  // by name
   pub lines: store.Table<Text, Line> = store.Table(),  // by name
   pub minimums: store.Table<Text, Minimum> = store.Table(),  // by the band's name
+  pub resets: store.Table<Text, Reset> = store.Table(),  // by id
 
   // These are keyed by line, so a line has at most one.
   pub claims: store.Table<Text, Claim, store.InMemory, ClaimIndexes> = store.Table(),
@@ -56,9 +82,19 @@ pub fn State.borders(self, name: Str, other: Str) -> Bool {
 
 pub fn State.minimum(self, band: Band) -> Minimum { @minimums.get(band.name) else 0 }
 
+fn State.holds_all(self, reset: Reset) -> Bool {
+  reset.plan.all((line, _) => @claims.get(line)?.setter == reset.setter)
+}
+
 // What's true of every state that the server can reach. The rules only see the rows that a change
 // touches, and this is about all of them.
-pub spec fn State.is_valid(self) -> Bool { @neighbors_are_mutual() }
+pub spec fn State.is_valid(self) -> Bool { @neighbors_are_mutual() and @used_lines_exist() }
+
+pub spec fn State.used_lines_exist(self) -> Bool {
+  every name: Text {
+    if @claims.row(name) is not none { @lines.row(name) is not none }
+  }
+}
 
 pub spec fn State.neighbors_are_mutual(self) -> Bool {
   every name: Text, other: Text {
@@ -82,7 +118,7 @@ pub State is saved_state.Stored {
   // These are guarded at every change, and proved for every route.
   fn rules(before: State, after: State, edit tx: Tx) {
     // A new table won't compile until it's listed here.
-    State { setters, lines, minimums, claims } = after
+    State { setters, lines, minimums, resets, claims } = after
     is_head = tx.role == head_role
 
     kept_staffing = tx.keeps_rule(
@@ -123,19 +159,31 @@ pub State is saved_state.Stored {
     kept_claims = tx.keeps_rule("nobody takes over another setter's claim", claims_are_respected)
     proved require kept_claims
 
-    kept_lines_in_use = tx.keeps_rule(
-      "only a line that exists is in use",
-      claims.all_changes(before.claims, (name, _, held) => held is none or lines.has(name))
-        and lines.all_changes(
-          before.lines,
-          (name, _, line) => line is not none or not claims.has(name),
-        ),
+    lines_exist = claims.all_changes(
+      before.claims,
+      (name, _, held) => held is none or lines.has(name),
     )
-    proved require kept_lines_in_use
+      and lines.all_changes(
+        before.lines,
+        (name, _, line) => line is not none or not claims.has(name),
+      )
+    tx.guard_rule("only a line that exists is in use", lines_exist)
+
+    only_on_own_lines = resets.all_changes(before.resets, (_, old_reset, new_reset) => {
+      reset = new_reset else return false
+      old_reset is none
+        and reset.setter == tx.user_id
+        and reset.status == :pending
+        and before.holds_all(reset)
+    })
+
+    kept_own_lines =
+      tx.keeps_rule("a setter proposes resets only of their own lines", only_on_own_lines)
+    proved require kept_own_lines
 
     if not tx.skips_proof {
       proved require if before.is_valid() { after.is_valid() }
-      proved require if before.is_valid() { are_mutual }
+      proved require if before.is_valid() { are_mutual and lines_exist }
     }
   }
 }

@@ -67,3 +67,15 @@ test "only the head setter chooses a minimum" {
   expect broken_rule("ann", state => state.minimums.put("beginner", 0)) == rule
   expect broken_rule("ann", state => state.minimums.remove("beginner")) == rule
 }
+
+fn reset_of(setter: Str, line: Str, route: Route?) -> Reset {
+  Reset { setter, plan: Map.of_pairs([(line, route)]), proposed_at: Moment.epoch() }
+}
+
+test "a setter proposes resets only of their own lines" {
+  rule = "a setter proposes resets only of their own lines"
+  expect broken_rule("ann", state => state.resets.put("new", reset_of("ann", "a", none))) == ""
+  expect broken_rule("ann", state => state.resets.put("new", reset_of("ann", "c", none))) == rule
+  expect broken_rule("bo", state => state.resets.put("new", reset_of(each("ann", "bo"), "a", none)))
+    == rule
+}

@@ -1,0 +1,38 @@
+// A reset's life, from its proposal to the decision on it.
+import error
+import ./refusals
+import ./state { Claim, Plan, Reset, State }
+
+pub fn find(state: State, id: Str) -> Reset {
+  state.resets.get(id) else fail error.not_found("there's no such reset")
+}
+
+// Colors and minimums aren't tested here, since the wall may change before the approval.
+pub fn propose(edit state: State, id: Str, reset: Reset) {
+  for line, _ in reset.plan {
+    held = state.claims.get(line)
+    if held?.setter != reset.setter {
+      fail refusals.conflict("not_claimed", `you haven't claimed {line}`, [("line", line)])
+    }
+
+    if held?.reset is some(other) { fail in_pending_reset(line, other) }
+  }
+
+  state.resets.insert(id, reset)
+  put_claims(edit state, reset.plan, Claim { setter: reset.setter, reset: id })
+}
+
+pub fn in_pending_reset(line: Str, id: Str) -> error.Error {
+  refusals.conflict("in_pending_reset", `{line} is in the pending reset {id}`, [
+    ("line", line),
+    ("id", id),
+  ])
+}
+
+fn put_claims(edit state: State, plan: Plan, held: Claim) {
+  claim every line: Text {
+    state.claims.row(line) == if plan.has(line) { some(held) } else { (old state).claims.row(line) }
+  }
+
+  for line, _ in plan { state.claims.put(line, held) }
+}

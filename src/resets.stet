@@ -1,0 +1,38 @@
+// The routes for resets. planning.stet makes their changes.
+import json { Json }
+import server/http { Created, Reply, Request, Response, SignedIn }
+import server/verbs { Verbs }
+import ./planning
+import ./state { database, Name, Plan, Reset, Route, Status }
+
+pub fn add_routes(edit router: http.Router<Text>) {
+  router.read("GET /resets/:id", show)
+  router.write("POST /resets", propose)
+}
+
+data ResetView { id: Text, setter: Text, status: Status, proposed_at: Moment, lines: Plan }
+ResetView is Json { writes_null = true }
+
+fn view(id: Str, reset: Reset) -> ResetView {
+  Reset { setter, status, proposed_at, plan } = reset
+  ResetView { id, setter, status, proposed_at, lines: plan }
+}
+
+fn show(_: SignedIn<Text>, request: Request, id: Str) -> ResetView {
+  database.read(request, state => view(id, planning.find(state, id)))
+}
+
+type NewPlan = Plan
+  where not it.is_empty() and it.all((name, _) => Name.of(name) is not none),
+    "must have one or more lines, by name"
+
+data NewReset is Json { lines: NewPlan }
+
+fn propose(caller: SignedIn<Text>, request: Request, new: NewReset) -> Response {
+  database.write(request, caller, (state, tx) => {
+    id = tx.new_id()
+    reset = Reset { setter: tx.user_id, plan: new.lines, proposed_at: tx.now }
+    planning.propose(edit state, id, reset)
+    Created(view(id, reset)).respond()
+  })
+}

@@ -1,0 +1,55 @@
+import server/scenarios
+import ./gym { add_row, claim_as, head, hire, plan_of, propose_as, refusal, with_server }
+
+test "a proposal is shown to everyone" with scenarios {
+  with_server(() => {
+    add_row(["a", "b"])
+    id = propose_as(hire("ann"), [("a", "red V3"), ("b", "")])
+    shown = hire("bo").get("/resets/{id}")
+    expect shown.text_at("setter") == "ann" and shown.text_at("status") == "pending"
+    expect shown.json_at("lines") == `{"a":{"color":"red","grade":3},"b":null}`
+    expect head().get("/resets/nothing").status() == 404
+  })
+}
+
+test "a setter has to have claimed every line of their reset" with scenarios {
+  with_server(() => {
+    (ann, bo) = (hire("ann"), hire("bo"))
+    add_row(["mine", "theirs", "free"])
+    _ = claim_as(ann, "mine")
+    _ = claim_as(bo, "theirs")
+    for line in ["theirs", "free", "missing"] {
+      reply = ann.post("/resets", plan_of([("mine", "red V1"), (line, "")]))
+      expect refusal(reply) == "409 not_claimed"
+      expect reply.text_at("message") == "you haven't claimed {line}"
+    }
+  })
+}
+
+test "a line in a pending reset can't be in another, or be released" with scenarios {
+  with_server(() => {
+    ann = hire("ann")
+    add_row(["a"])
+    _ = propose_as(ann, [("a", "red V1")])
+    expect claim_as(ann, "a").status() == 204
+    expect refusal(ann.post("/resets", plan_of([("a", "blue V1")]))) == "409 in_pending_reset"
+    for caller in [ann, head()] {
+      expect refusal(caller.delete("/lines/a/claim")) == "409 in_pending_reset"
+    }
+  })
+}
+
+test "a plan has lines, each named once, with known colors and grades" with scenarios {
+  with_server(() => {
+    ann = hire("ann")
+    add_row(["a"])
+    _ = claim_as(ann, "a")
+    for route in ["Red V1", "mauve V1", "red V-1", "red V18", "red V1.5"] {
+      expect ann.post("/resets", plan_of([("a", route)])).status() == 400
+    }
+
+    expect ann.post("/resets", plan_of([])).status() == 400
+    expect ann.post("/resets", plan_of([("Not a name", "")])).status() == 400
+    expect ann.post("/resets", plan_of([("a", "red V1"), ("a", "")])).status() == 400
+  })
+}
