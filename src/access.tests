@@ -11,13 +11,14 @@ fn set_up_crew(name: Str) -> Customer {
   (left, right) = ("{name}-left", "{name}-right")
   add_row([left, right, "{name}-spare"])
   expect setter.put("/lines/{left}/claim", "").status() == 204
-  _ = propose_as(setter, [(left, "red V1")])
+  _ = propose_as(setter, [(left, "red V1"), (right, "blue V4")])
   Customer {
     people: [head(), setter],
     refused: [
       (setter, "POST PUT DELETE /setters/*"),
       (setter, "POST PUT DELETE /lines/* except /lines/:name/claim"),
       (setter, "PUT /bands/*"),
+      (setter, "POST /resets/:id/* except /resets/:id/withdraw"),
       (leaver, "/* except /healthz"),
     ],
   }

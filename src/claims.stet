@@ -52,8 +52,10 @@ fn release(edit state: State, tx: Tx, name: Str) {
   state.claims.remove(name)
 }
 
+// Also withdraws the setter's pending resets.
 pub fn release_all(edit state: State, setter: Str) {
   for name in state.claims.all_with_key(it => it.setter, setter).keys() {
+    if state.claims.get(name)?.reset is some(id) { planning.set_aside(edit state, id, :withdrawn) }
     state.claims.remove(name)
   }
 }

@@ -65,3 +65,5 @@ pub fn propose_as(setter: TestClient, changes: [(Str, Str)]) -> Text {
   for (line, _) in changes { expect claim_as(setter, line).status() == 204 }
   setter.post("/resets", plan_of(changes)).text_at("id")
 }
+
+pub fn status_of(id: Str) -> Text { head().get("/resets/{id}").text_at("status") }

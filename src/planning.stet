@@ -1,7 +1,7 @@
 // A reset's life, from its proposal to the decision on it.
 import error
 import ./refusals
-import ./state { Claim, Plan, Reset, State }
+import ./state { Claim, Plan, Reset, State, Status }
 
 pub fn find(state: State, id: Str) -> Reset {
   state.resets.get(id) else fail error.not_found("there's no such reset")
@@ -20,6 +20,24 @@ pub fn propose(edit state: State, id: Str, reset: Reset) {
 
   state.resets.insert(id, reset)
   put_claims(edit state, reset.plan, Claim { setter: reset.setter, reset: id })
+}
+
+pub fn find_pending(state: State, id: Str) -> Reset {
+  reset = find(state, id)
+  if reset.status != :pending {
+    fail error.conflict("that reset is already {reset.status}", code: "not_pending")
+  }
+
+  reset
+}
+
+// Ends a reset without touching the wall. Its setter keeps the lines, and so can propose another.
+pub fn set_aside(edit state: State, id: Str, status: Status) {
+  require status is :rejected | :withdrawn
+
+  reset = find_pending(state, id)
+  state.resets.put(id, Reset { ..reset, status })
+  put_claims(edit state, reset.plan, Claim { setter: reset.setter })
 }
 
 pub fn in_pending_reset(line: Str, id: Str) -> error.Error {

@@ -1,13 +1,17 @@
 // The routes for resets. planning.stet makes their changes.
+import error
 import json { Json }
-import server/http { Created, Reply, Request, Response, SignedIn }
+import server/http { Created, Reply, Request, Response, SignedIn, Staff }
 import server/verbs { Verbs }
+import ./access
 import ./planning
-import ./state { database, Name, Plan, Reset, Route, Status }
+import ./state { database, head_role, Name, Plan, Reset, Route, Status }
 
 pub fn add_routes(edit router: http.Router<Text>) {
   router.read("GET /resets/:id", show)
   router.write("POST /resets", propose)
+  router.write("POST /resets/:id/withdraw", withdraw)
+  router.write("POST /resets/:id/reject", reject)
 }
 
 data ResetView { id: Text, setter: Text, status: Status, proposed_at: Moment, lines: Plan }
@@ -34,5 +38,24 @@ fn propose(caller: SignedIn<Text>, request: Request, new: NewReset) -> Response 
     reset = Reset { setter: tx.user_id, plan: new.lines, proposed_at: tx.now }
     planning.propose(edit state, id, reset)
     Created(view(id, reset)).respond()
+  })
+}
+
+fn withdraw(caller: SignedIn<Text>, request: Request, id: Str) -> Response {
+  database.write(request, caller, (state, tx) => {
+    if planning.find(state, id).setter != tx.user_id {
+      fail error.forbidden("that reset is another setter's", code: "not_yours")
+    }
+
+    planning.set_aside(edit state, id, :withdrawn)
+    http.empty(204)
+  })
+}
+
+fn reject(caller: Staff<Text>, request: Request, id: Str) -> Response {
+  database.write(request, caller, (state, tx) => {
+    access.require_head(tx)
+    planning.set_aside(edit state, id, :rejected)
+    http.empty(204)
   })
 }

@@ -1,5 +1,7 @@
 import server/scenarios
-import ./gym { add_row, claim_as, head, hire, plan_of, propose_as, refusal, with_server }
+import ./gym {
+  add_row, claim_as, head, hire, holder_of, plan_of, propose_as, refusal, status_of, with_server,
+}
 
 test "a proposal is shown to everyone" with scenarios {
   with_server(() => {
@@ -51,5 +53,42 @@ test "a plan has lines, each named once, with known colors and grades" with scen
     expect ann.post("/resets", plan_of([])).status() == 400
     expect ann.post("/resets", plan_of([("Not a name", "")])).status() == 400
     expect ann.post("/resets", plan_of([("a", "red V1"), ("a", "")])).status() == 400
+  })
+}
+
+test "a setter withdraws only their own reset, and keeps its lines for another" with scenarios {
+  with_server(() => {
+    ann = hire("ann")
+    add_row(["a"])
+    id = propose_as(ann, [("a", "red V1")])
+    expect refusal(hire("bo").post("/resets/{id}/withdraw", "")) == "403 not_yours"
+    expect ann.post("/resets/{id}/withdraw", "").status() == 204
+    expect status_of(id) == "withdrawn"
+    expect refusal(head().post("/resets/{id}/reject", "")) == "409 not_pending"
+    expect ann.post("/resets", plan_of([("a", "blue V1")])).status() == 201
+  })
+}
+
+test "only the head setter rejects a reset, and its setter keeps the lines" with scenarios {
+  with_server(() => {
+    ann = hire("ann")
+    add_row(["a"])
+    id = propose_as(ann, [("a", "red V1")])
+    expect ann.post("/resets/{id}/reject", "").status() == 403
+    expect head().post("/resets/{id}/reject", "").status() == 204
+    expect status_of(id) == "rejected" and holder_of("a") == "ann"
+    expect refusal(ann.post("/resets/{id}/withdraw", "")) == "409 not_pending"
+    expect ann.delete("/lines/a/claim").status() == 204
+  })
+}
+
+test "removing a setter withdraws their pending resets" with scenarios {
+  with_server(() => {
+    add_row(["a", "b", "c"])
+    anns = propose_as(hire("ann"), [("a", "red V1"), ("c", "")])
+    bos = propose_as(hire("bo"), [("b", "blue V1")])
+    expect head().delete("/setters/ann").status() == 204
+    expect status_of(anns) == "withdrawn" and status_of(bos) == "pending"
+    expect ["a", "b", "c"].map(line => holder_of(line)) == ["", "bo", ""]
   })
 }

@@ -88,7 +88,20 @@ fn State.holds_all(self, reset: Reset) -> Bool {
 
 // What's true of every state that the server can reach. The rules only see the rows that a change
 // touches, and this is about all of them.
-pub spec fn State.is_valid(self) -> Bool { @neighbors_are_mutual() and @used_lines_exist() }
+pub spec fn State.is_valid(self) -> Bool {
+  @neighbors_are_mutual() and @used_lines_exist() and @pending_resets_hold_their_lines()
+}
+
+// A pending reset's lines stay claimed by its setter, so nothing else can change them meanwhile.
+pub spec fn State.pending_resets_hold_their_lines(self) -> Bool {
+  every id: Text, line: Text {
+    if @resets.row(id) is some(reset) and reset.status == :pending and reset.plan.has(line) {
+      @claims.row(line) is some(held) and held.setter == reset.setter and held.reset == id
+    } else {
+      @claims.row(line)?.reset != id
+    }
+  }
+}
 
 pub spec fn State.used_lines_exist(self) -> Bool {
   every name: Text {
@@ -156,8 +169,7 @@ pub State is saved_state.Stored {
       }
     })
 
-    kept_claims = tx.keeps_rule("nobody takes over another setter's claim", claims_are_respected)
-    proved require kept_claims
+    tx.guard_rule("nobody takes over another setter's claim", claims_are_respected)
 
     lines_exist = claims.all_changes(
       before.claims,
@@ -170,20 +182,40 @@ pub State is saved_state.Stored {
     tx.guard_rule("only a line that exists is in use", lines_exist)
 
     only_on_own_lines = resets.all_changes(before.resets, (_, old_reset, new_reset) => {
-      reset = new_reset else return false
-      old_reset is none
-        and reset.setter == tx.user_id
-        and reset.status == :pending
-        and before.holds_all(reset)
+      reset = new_reset else return true
+      old_reset is not none or (reset.setter == tx.user_id and before.holds_all(reset))
     })
 
     kept_own_lines =
       tx.keeps_rule("a setter proposes resets only of their own lines", only_on_own_lines)
     proved require kept_own_lines
 
+    decided_once = resets.all_changes(before.resets, (_, old_reset, new_reset) => {
+      reset = new_reset else return false
+      proposed = old_reset else return reset.status == :pending
+      proposed.status == :pending and reset == Reset { ..proposed, status: reset.status }
+    })
+
+    tx.guard_rule("a reset is decided once, as it was proposed", decided_once)
+
+    head_decides = resets.all_changes(before.resets, (_, _, new_reset) => {
+      reset = new_reset else return true
+      match reset.status {
+        :pending => true
+        :withdrawn => is_head or reset.setter == tx.user_id
+        :approved | :rejected => is_head
+      }
+    })
+
+    kept_decisions = tx.keeps_rule("only the head setter decides on a reset", head_decides)
+    proved require kept_decisions
+
     if not tx.skips_proof {
       proved require if before.is_valid() { after.is_valid() }
-      proved require if before.is_valid() { are_mutual and lines_exist }
+      proved require if before.is_valid() { are_mutual }
+      proved require if before.is_valid() { claims_are_respected }
+      proved require if before.is_valid() { lines_exist }
+      proved require if before.is_valid() { decided_once }
     }
   }
 }

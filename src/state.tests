@@ -7,8 +7,10 @@ fn gym() -> State {
   state.lines.put("a", Line { neighbors: ["b"] })
   state.lines.put("b", Line { neighbors: ["a"] })
   state.lines.put("c", Line {})
-  state.claims.put("a", Claim { setter: "ann" })
+  state.claims.put("a", Claim { setter: "ann", reset: "open" })
   state.minimums.put("beginner", 1)
+  state.resets.put("open", reset_of("ann", "a", Route { color: :green, grade: 1 }))
+  state.resets.put("closed", Reset { ..reset_of("ann", "a", none), status: :rejected })
   state
 }
 
@@ -77,5 +79,25 @@ test "a setter proposes resets only of their own lines" {
   expect broken_rule("ann", state => state.resets.put("new", reset_of("ann", "a", none))) == ""
   expect broken_rule("ann", state => state.resets.put("new", reset_of("ann", "c", none))) == rule
   expect broken_rule("bo", state => state.resets.put("new", reset_of(each("ann", "bo"), "a", none)))
+    == rule
+}
+
+fn set_status(edit state: State, id: Str, status: Status) {
+  expect state.resets.update(id, reset => { reset.status = status })
+}
+
+test "a reset is decided once, as it was proposed" {
+  rule = "a reset is decided once, as it was proposed"
+  expect broken_rule("head", state => set_status(edit state, "open", :rejected)) == ""
+  expect broken_rule("head", state => set_status(edit state, "closed", :pending)) == rule
+  expect broken_rule("head", state => state.resets.remove("closed")) == rule
+  expect broken_rule("ann", state => state.resets.put("open", reset_of("ann", "a", none))) == rule
+}
+
+test "only the head setter decides on a reset" {
+  rule = "only the head setter decides on a reset"
+  expect broken_rule("ann", state => set_status(edit state, "open", :withdrawn)) == ""
+  expect broken_rule("bo", state => set_status(edit state, "open", :withdrawn)) == rule
+  expect broken_rule("ann", state => set_status(edit state, "open", each(:approved, :rejected)))
     == rule
 }
