@@ -67,3 +67,19 @@ pub fn propose_as(setter: TestClient, changes: [(Str, Str)]) -> Text {
 }
 
 pub fn status_of(id: Str) -> Text { head().get("/resets/{id}").text_at("status") }
+
+pub fn ask_approval(id: Str) -> Reply { head().post("/resets/{id}/approve", "") }
+
+pub fn reset_wall(setter: TestClient, changes: [(Str, Str)]) {
+  expect ask_approval(propose_as(setter, changes)).status() == 204
+}
+
+// What's on each line, in the order of their names, written as for `plan_of`.
+pub fn routes_shown() -> List<Text> {
+  shown = head().get("/lines")
+  List.filled_by(shown.int_at("lines.size"), at => {
+    route = "lines.{at}.route"
+    if shown.json_at(route) == "null" { return "" }
+    "{shown.text_at("{route}.color")} V{shown.int_at("{route}.grade")}"
+  })
+}

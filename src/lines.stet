@@ -4,7 +4,8 @@ import json { Json }
 import server/http { Created, Reply, Request, Response, SignedIn, Staff }
 import server/verbs { Verbs }
 import ./access
-import ./state { database, Line, Name, State }
+import ./state { database, Line, Name, Route, State }
+import ./wall
 
 // These are far beyond any real gym, and keep a reset of the whole wall to one short change.
 const max_lines = 2_000
@@ -23,7 +24,7 @@ pub fn find(state: State, name: Str) -> Line {
   state.lines.get(name) else fail error.not_found("there's no such line")
 }
 
-data LineView { name: Text, neighbors: List<Text>, claimed_by: Text? }
+data LineView { name: Text, neighbors: List<Text>, route: Route?, claimed_by: Text? }
 LineView is Json { writes_null = true }
 
 data LineList is Json { lines: List<LineView> }
@@ -32,6 +33,7 @@ fn view(state: State, name: Str) -> LineView {
   LineView {
     name,
     neighbors: find(state, name).neighbors.sorted(),
+    route: state.routes.get(name),
     claimed_by: state.claims.get(name)?.setter,
   }
 }
@@ -68,8 +70,10 @@ fn add(caller: Staff<Text>, request: Request, new: NewLine) -> Response {
 fn remove(caller: Staff<Text>, request: Request, name: Name) -> Response {
   database.write(request, caller, (state, tx) => {
     access.require_head(tx)
-    if state.claims.has(name) {
-      fail error.conflict("that line is claimed", code: "line_in_use")
+
+    // Only a reset may take a route down, since that's where the minimums are kept.
+    if state.routes.has(name) or state.claims.has(name) {
+      fail error.conflict("that line has a route or is claimed", code: "line_in_use")
     }
 
     unlink_all(edit state, name)
@@ -84,6 +88,7 @@ fn link(caller: Staff<Text>, request: Request, name: Name, other: Name) -> Respo
     if name == other { fail error.bad_request("a line can't be its own neighbor") }
     add_neighbor(edit state, name, other)
     add_neighbor(edit state, other, name)
+    if state.clashing_neighbor(name) is some(clash) { fail wall.same_color(name, clash) }
     http.empty(204)
   })
 }

@@ -2,6 +2,7 @@
 import error
 import ./refusals
 import ./state { Claim, Plan, Reset, State, Status }
+import ./wall
 
 pub fn find(state: State, id: Str) -> Reset {
   state.resets.get(id) else fail error.not_found("there's no such reset")
@@ -31,6 +32,14 @@ pub fn find_pending(state: State, id: Str) -> Reset {
   reset
 }
 
+// Puts the reset on the wall, and releases its lines.
+pub fn approve(edit state: State, id: Str) {
+  reset = find_pending(state, id)
+  wall.put_up(edit state, reset.plan)
+  state.resets.put(id, Reset { ..reset, status: :approved })
+  remove_claims(edit state, reset.plan)
+}
+
 // Ends a reset without touching the wall. Its setter keeps the lines, and so can propose another.
 pub fn set_aside(edit state: State, id: Str, status: Status) {
   require status is :rejected | :withdrawn
@@ -53,4 +62,12 @@ fn put_claims(edit state: State, plan: Plan, held: Claim) {
   }
 
   for line, _ in plan { state.claims.put(line, held) }
+}
+
+fn remove_claims(edit state: State, plan: Plan) {
+  claim every line: Text {
+    state.claims.row(line) == if plan.has(line) { none } else { (old state).claims.row(line) }
+  }
+
+  for line, _ in plan { state.claims.remove(line) }
 }

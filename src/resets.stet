@@ -9,9 +9,12 @@ import ./state { database, head_role, Name, Plan, Reset, Route, Status }
 
 pub fn add_routes(edit router: http.Router<Text>) {
   router.read("GET /resets/:id", show)
+
+  // allow(mass-assignment): a setter chooses all of a Route, which is its color and its grade.
   router.write("POST /resets", propose)
   router.write("POST /resets/:id/withdraw", withdraw)
   router.write("POST /resets/:id/reject", reject)
+  router.write("POST /resets/:id/approve", approve)
 }
 
 data ResetView { id: Text, setter: Text, status: Status, proposed_at: Moment, lines: Plan }
@@ -56,6 +59,14 @@ fn reject(caller: Staff<Text>, request: Request, id: Str) -> Response {
   database.write(request, caller, (state, tx) => {
     access.require_head(tx)
     planning.set_aside(edit state, id, :rejected)
+    http.empty(204)
+  })
+}
+
+fn approve(caller: Staff<Text>, request: Request, id: Str) -> Response {
+  database.write(request, caller, (state, tx) => {
+    access.require_head(tx)
+    planning.approve(edit state, id)
     http.empty(204)
   })
 }

@@ -67,7 +67,8 @@ pub type State {
   pub minimums: store.Table<Text, Minimum> = store.Table(),  // by the band's name
   pub resets: store.Table<Text, Reset> = store.Table(),  // by id
 
-  // These are keyed by line, so a line has at most one.
+  // These are keyed by line, so a line has at most one of each.
+  pub routes: store.Table<Text, Route> = store.Table(),
   pub claims: store.Table<Text, Claim, store.InMemory, ClaimIndexes> = store.Table(),
 }
 
@@ -82,6 +83,20 @@ pub fn State.borders(self, name: Str, other: Str) -> Bool {
 
 pub fn State.minimum(self, band: Band) -> Minimum { @minimums.get(band.name) else 0 }
 
+// A neighbor whose route has the same color as the one on this line, if there is one.
+pub fn State.clashing_neighbor(self, name: Str) -> Text? {
+  claim if result is some(other) { @are_linked(name, other) and @share_a_color(name, other) }
+  claim if result is none {
+    every other: Text {
+      not (@are_linked(name, other) and @share_a_color(name, other))
+    }
+  }
+
+  color = try @routes.get(name)?.color
+  line = try @lines.get(name)
+  line.neighbors.first_where(other => @routes.get(other)?.color == color)
+}
+
 fn State.holds_all(self, reset: Reset) -> Bool {
   reset.plan.all((line, _) => @claims.get(line)?.setter == reset.setter)
 }
@@ -89,7 +104,22 @@ fn State.holds_all(self, reset: Reset) -> Bool {
 // What's true of every state that the server can reach. The rules only see the rows that a change
 // touches, and this is about all of them.
 pub spec fn State.is_valid(self) -> Bool {
-  @neighbors_are_mutual() and @used_lines_exist() and @pending_resets_hold_their_lines()
+  @neighbors_are_mutual()
+    and @colors_are_distinct()
+    and @used_lines_exist()
+    and @pending_resets_hold_their_lines()
+}
+
+pub spec fn State.colors_are_distinct(self) -> Bool {
+  every name: Text, other: Text {
+    not (@are_linked(name, other) and @share_a_color(name, other))
+  }
+}
+
+pub spec fn State.share_a_color(self, name: Str, other: Str) -> Bool {
+  @routes.row(name) is some(route)
+    and @routes.row(other) is some(beside)
+    and route.color == beside.color
 }
 
 // A pending reset's lines stay claimed by its setter, so nothing else can change them meanwhile.
@@ -105,7 +135,9 @@ pub spec fn State.pending_resets_hold_their_lines(self) -> Bool {
 
 pub spec fn State.used_lines_exist(self) -> Bool {
   every name: Text {
-    if @claims.row(name) is not none { @lines.row(name) is not none }
+    if @claims.row(name) is not none or @routes.row(name) is not none {
+      @lines.row(name) is not none
+    }
   }
 }
 
@@ -131,7 +163,7 @@ pub State is saved_state.Stored {
   // These are guarded at every change, and proved for every route.
   fn rules(before: State, after: State, edit tx: Tx) {
     // A new table won't compile until it's listed here.
-    State { setters, lines, minimums, resets, claims } = after
+    State { setters, lines, minimums, resets, routes, claims } = after
     is_head = tx.role == head_role
 
     kept_staffing = tx.keeps_rule(
@@ -175,9 +207,10 @@ pub State is saved_state.Stored {
       before.claims,
       (name, _, held) => held is none or lines.has(name),
     )
+      and routes.all_changes(before.routes, (name, _, route) => route is none or lines.has(name))
       and lines.all_changes(
         before.lines,
-        (name, _, line) => line is not none or not claims.has(name),
+        (name, _, line) => line is not none or not (claims.has(name) or routes.has(name)),
       )
     tx.guard_rule("only a line that exists is in use", lines_exist)
 
@@ -210,12 +243,36 @@ pub State is saved_state.Stored {
     kept_decisions = tx.keeps_rule("only the head setter decides on a reset", head_decides)
     proved require kept_decisions
 
+    no_clashes = routes.all_changes(
+      before.routes,
+      (name, _, _) => after.clashing_neighbor(name) is none,
+    ) and lines.all_changes(before.lines, (name, _, _) => after.clashing_neighbor(name) is none)
+    tx.guard_rule("neighboring routes never share a color", no_clashes)
+
+    only_by_approval = routes.all_changes(before.routes, (name, _, _) => {
+      id = before.claims.get(name)?.reset else return false
+      resets.read(id, reset => reset.status == :approved and reset.plan.has(name)) == true
+    })
+
+    tx.guard_rule("the wall changes only when a reset is approved", only_by_approval)
+
+    all_at_once = resets.all_changes(before.resets, (_, _, new_reset) => {
+      reset = new_reset else return true
+      reset.status != :approved
+        or (before.holds_all(reset) and reset.plan.all((name, route) => routes.get(name) == route))
+    })
+
+    tx.guard_rule("an approved reset goes up whole, on its setter's lines", all_at_once)
+
     if not tx.skips_proof {
       proved require if before.is_valid() { after.is_valid() }
       proved require if before.is_valid() { are_mutual }
       proved require if before.is_valid() { claims_are_respected }
       proved require if before.is_valid() { lines_exist }
       proved require if before.is_valid() { decided_once }
+      proved require if before.is_valid() { no_clashes }
+      proved require if before.is_valid() { only_by_approval }
+      proved require if before.is_valid() { all_at_once }
     }
   }
 }

@@ -9,6 +9,8 @@ fn gym() -> State {
   state.lines.put("c", Line {})
   state.claims.put("a", Claim { setter: "ann", reset: "open" })
   state.minimums.put("beginner", 1)
+  state.routes.put("a", Route { color: :red, grade: 1 })
+  state.routes.put("b", Route { color: :blue, grade: 4 })
   state.resets.put("open", reset_of("ann", "a", Route { color: :green, grade: 1 }))
   state.resets.put("closed", Reset { ..reset_of("ann", "a", none), status: :rejected })
   state
@@ -100,4 +102,26 @@ test "only the head setter decides on a reset" {
   expect broken_rule("bo", state => set_status(edit state, "open", :withdrawn)) == rule
   expect broken_rule("ann", state => set_status(edit state, "open", each(:approved, :rejected)))
     == rule
+}
+
+test "neighboring routes never share a color" {
+  rule = "neighboring routes never share a color"
+  expect broken_rule("head", state => state.routes.put("a", Route { color: :blue, grade: 1 }))
+    == rule
+}
+
+test "the wall changes only when a reset is approved" {
+  rule = "the wall changes only when a reset is approved"
+  green = Route { color: :green, grade: 1 }
+  expect broken_rule("head", state => state.routes.put(each("a", "c"), green)) == rule
+  expect broken_rule("head", state => state.routes.remove("b")) == rule
+  expect broken_rule("head", state => {
+    set_status(edit state, "open", :approved)
+    state.routes.put("a", green)
+  }) == ""
+}
+
+test "an approved reset goes up whole, on its setter's lines" {
+  rule = "an approved reset goes up whole, on its setter's lines"
+  expect broken_rule("head", state => set_status(edit state, "open", :approved)) == rule
 }

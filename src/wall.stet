@@ -1,0 +1,45 @@
+// Putting a plan up on the wall, and what stops one from going up.
+import error
+import ./refusals
+import ./state { Plan, State }
+
+// Judges the wall as the whole plan leaves it, so neighbors can swap colors in one reset. If this
+// fails, `state` has the refused plan on it, and the caller has to discard it, as a change does.
+pub fn put_up(edit state: State, plan: Plan) {
+  claim every line: Text {
+    state.routes.row(line) == (plan.get(line) else (old state).routes.row(line))
+  }
+
+  claim if (old state).is_valid() { succeeds == state.colors_are_distinct() }
+
+  change_routes(edit state, plan)
+  check_colors(state, plan)
+}
+
+fn change_routes(edit state: State, plan: Plan) {
+  claim every line: Text {
+    state.routes.row(line) == (plan.get(line) else (old state).routes.row(line))
+  }
+
+  for line, planned in plan {
+    if planned is some(route) { state.routes.put(line, route) } else { state.routes.remove(line) }
+  }
+}
+
+// Lines that the plan doesn't touch were distinct before, so only its own need a look.
+fn check_colors(state: State, plan: Plan) {
+  claim succeeds == every line: Text, other: Text {
+    not (plan.has(line) and state.are_linked(line, other) and state.share_a_color(line, other))
+  }
+
+  for line, _ in plan {
+    if state.clashing_neighbor(line) is some(other) { fail same_color(line, other) }
+  }
+}
+
+pub fn same_color(line: Str, other: Str) -> error.Error {
+  refusals.conflict("same_color", `{line} and {other} would be neighbors with the same color`, [
+    ("line", line),
+    ("other", other),
+  ])
+}
