@@ -2,7 +2,7 @@
 import server/access_test { Customer }
 import server/request_search
 import server/scenarios
-import ./gym { add_row, head, hire, propose_as, reset_wall, with_server }
+import ./gym { add_row, head, hire, propose_as, put_minimum, reset_wall, with_server }
 
 // Everyone works in one gym, so the test's two "customers" are just two crews of setters.
 fn set_up_crew(name: Str) -> Customer {
@@ -12,6 +12,7 @@ fn set_up_crew(name: Str) -> Customer {
   add_row([left, right, "{name}-spare"])
   expect setter.put("/lines/{left}/claim", "").status() == 204
   reset_wall(setter, [(left, "blue V1"), (right, "red V4")])
+  _ = put_minimum("beginner", 1)
   _ = propose_as(setter, [(left, "red V1"), (right, "blue V4")])
   Customer {
     people: [head(), setter],

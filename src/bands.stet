@@ -11,7 +11,7 @@ pub fn add_routes(edit router: http.Router<Text>) {
   router.write("PUT /bands/:band", set_minimum)
 }
 
-data BandView is Json { name: Band, easiest: Grade, hardest: Grade, minimum: Minimum }
+data BandView is Json { name: Band, easiest: Grade, hardest: Grade, minimum: Minimum, routes: Int }
 data BandList is Json { bands: List<BandView> }
 
 fn view(state: State, band: Band) -> BandView {
@@ -20,6 +20,7 @@ fn view(state: State, band: Band) -> BandView {
     easiest: band.easiest,
     hardest: band.hardest,
     minimum: state.minimum(band),
+    routes: state.route_count(band),
   }
 }
 

@@ -3,7 +3,7 @@ import error
 import json { Json }
 import server/saved_state { Tx }
 import server/store
-import ./grades { Band, Grade }
+import ./grades { Band, band_of, Grade }
 
 pub const setter_role = 0
 pub const head_role = 1
@@ -45,6 +45,13 @@ pub type Color =
 
 pub data Route is Json { color: Color, grade: Grade }
 
+// A band is known by its easiest grade.
+pub data RouteIndexes { band: store.Index<Int> }
+
+pub RouteIndexes is store.Indexes<Text, Route> {
+  fn add_keys(edit self, _line: Text, route: Route) { @band.add(band_of(route.grade).easiest) }
+}
+
 // What a reset leaves on each of its lines, which is a new route or, if it only strips, none.
 pub type Plan = Map<Text, Route?>
 
@@ -68,7 +75,7 @@ pub type State {
   pub resets: store.Table<Text, Reset> = store.Table(),  // by id
 
   // These are keyed by line, so a line has at most one of each.
-  pub routes: store.Table<Text, Route> = store.Table(),
+  pub routes: store.Table<Text, Route, store.InMemory, RouteIndexes> = store.Table(),
   pub claims: store.Table<Text, Claim, store.InMemory, ClaimIndexes> = store.Table(),
 }
 
@@ -82,6 +89,14 @@ pub fn State.borders(self, name: Str, other: Str) -> Bool {
 }
 
 pub fn State.minimum(self, band: Band) -> Minimum { @minimums.get(band.name) else 0 }
+
+pub fn State.route_count(self, band: Band) -> Int { @routes.count_by(it => it.band, band.easiest) }
+
+// The rows that `route_count` counts are just the routes whose grades are in the band.
+pub proof fn counts_the_bands_routes(state: State, band: Band, line: Text) {
+  claim state.routes.rows_with(it => it.band, band.easiest).has(line)
+    == (state.routes.row(line) is some(route) and band.easiest <= route.grade <= band.hardest)
+}
 
 // A neighbor whose route has the same color as the one on this line, if there is one.
 pub fn State.clashing_neighbor(self, name: Str) -> Text? {
@@ -248,6 +263,14 @@ pub State is saved_state.Stored {
       (name, _, _) => after.clashing_neighbor(name) is none,
     ) and lines.all_changes(before.lines, (name, _, _) => after.clashing_neighbor(name) is none)
     tx.guard_rule("neighboring routes never share a color", no_clashes)
+
+    // A band that's already short doesn't have to reach its minimum, but it can't lose a route.
+    minimums_hold = Band.all.all(band => {
+      after.route_count(band) >= min(before.minimum(band), before.route_count(band))
+    })
+
+    kept_enough = tx.keeps_rule("no band drops below its minimum", minimums_hold)
+    proved require kept_enough
 
     only_by_approval = routes.all_changes(before.routes, (name, _, _) => {
       id = before.claims.get(name)?.reset else return false

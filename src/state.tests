@@ -125,3 +125,11 @@ test "an approved reset goes up whole, on its setter's lines" {
   rule = "an approved reset goes up whole, on its setter's lines"
   expect broken_rule("head", state => set_status(edit state, "open", :approved)) == rule
 }
+
+test "no band drops below its minimum" {
+  rule = "no band drops below its minimum"
+  expect broken_rule("head", state => state.routes.remove("a")) == rule
+  expect broken_rule("head", state => state.routes.put("a", Route { color: :red, grade: 3 }))
+    == rule
+  expect broken_rule("head", state => state.minimums.put("beginner", 9)) == ""
+}

@@ -1,5 +1,6 @@
 // Putting a plan up on the wall, and what stops one from going up.
 import error
+import ./grades { Band }
 import ./refusals
 import ./state { Plan, State }
 
@@ -10,10 +11,32 @@ pub fn put_up(edit state: State, plan: Plan) {
     state.routes.row(line) == (plan.get(line) else (old state).routes.row(line))
   }
 
-  claim if (old state).is_valid() { succeeds == state.colors_are_distinct() }
+  claim if (old state).is_valid() {
+    succeeds == (state.colors_are_distinct() and drops_no_band(old state, state))
+  }
 
+  // A band that had enough routes still does, and one that was short is no worse off.
+  claim if succeeds {
+    every band: Band {
+      if (old state).route_count(band) >= state.minimum(band) {
+        state.route_count(band) >= state.minimum(band)
+      } else {
+        state.route_count(band) >= (old state).route_count(band)
+      }
+    }
+  }
+
+  before = copy state
   change_routes(edit state, plan)
   check_colors(state, plan)
+  check_minimums(before, state)
+}
+
+spec fn drops_no_band(before: State, after: State) -> Bool {
+  every band: Band {
+    not (after.route_count(band) < before.route_count(band)
+      and after.route_count(band) < before.minimum(band))
+  }
 }
 
 fn change_routes(edit state: State, plan: Plan) {
@@ -34,6 +57,21 @@ fn check_colors(state: State, plan: Plan) {
 
   for line, _ in plan {
     if state.clashing_neighbor(line) is some(other) { fail same_color(line, other) }
+  }
+}
+
+fn check_minimums(before: State, after: State) {
+  claim succeeds == drops_no_band(before, after)
+
+  for band in Band.all {
+    (count, minimum) = (after.route_count(band), before.minimum(band))
+    if count < minimum and count < before.route_count(band) {
+      fail refusals.conflict(
+        "below_minimum",
+        `{band} routes would drop to {count}, and the minimum is {minimum}`,
+        [("band", "{band.name}"), ("count", "{count}"), ("minimum", "{minimum}")],
+      )
+    }
   }
 }
 

@@ -1,8 +1,8 @@
 import tasks
 import server/scenarios
 import ./gym {
-  add_row, ask_approval, head, hire, holder_of, join, propose_as, refusal, reset_wall, routes_shown,
-  status_of, with_server,
+  add_row, ask_approval, head, hire, holder_of, join, propose_as, put_minimum, refusal, reset_wall,
+  routes_shown, status_of, with_server,
 }
 
 test "a reset goes up when the head setter approves it, and its lines are released" with scenarios {
@@ -65,5 +65,55 @@ test "of two resets that clash and are approved at once, only one goes up" with 
     statuses = simulate(only: [], () => tasks.map_index(2, i => ask_approval(ids[i]).status()))
     expect statuses.sorted() == [204, 409]
     expect routes_shown() == if statuses[0] == 204 { ["red V1", ""] } else { ["", "red V2"] }
+  })
+}
+
+test "a reset is judged by the minimum at its approval, and may end exactly on it" with scenarios {
+  with_server(() => {
+    add_row(["a", "b", "c"])
+    reset_wall(head(), [("a", "red V0"), ("b", "blue V2"), ("c", "red V2")])
+    id = propose_as(hire("ann"), [("a", ""), ("b", "blue V3")])
+    _ = put_minimum("beginner", 2)
+    refused = ask_approval(id)
+    expect refusal(refused) == "409 below_minimum"
+    expect refused.text_at("message") == "beginner routes would drop to 1, and the minimum is 2"
+    expect routes_shown() == ["red V0", "blue V2", "red V2"] and holder_of("a") == "ann"
+
+    _ = put_minimum("beginner", 1)
+    expect ask_approval(id).status() == 204
+    expect routes_shown() == ["", "blue V3", "red V2"]
+  })
+}
+
+test "a band at its minimum can have its routes replaced or moved" with scenarios {
+  with_server(() => {
+    add_row(["a", "b"])
+    reset_wall(head(), [("a", "red V1")])
+    _ = put_minimum("beginner", 1)
+    reset_wall(head(), [("a", "blue V2")])
+    reset_wall(head(), [("a", ""), ("b", "blue V0")])
+  })
+}
+
+test "a band that's already short blocks only the resets that make it shorter" with scenarios {
+  with_server(() => {
+    add_row(["a", "b"])
+    _ = put_minimum("expert", Int.max_value())
+    reset_wall(head(), [("a", "red V1")])
+    reset_wall(head(), [("b", "blue V9")])
+    reset_wall(head(), [("b", "pink V12")])
+    expect refusal(ask_approval(propose_as(head(), [("b", "pink V8")]))) == "409 below_minimum"
+  })
+}
+
+test "of two resets that each take a band's one spare route, only one goes up" with scenarios {
+  with_server(() => {
+    add_row(["a", "b"])
+    reset_wall(head(), [("a", "red V1"), ("b", "blue V1")])
+    _ = put_minimum("beginner", 1)
+    ids = [propose_as(hire("ann"), [("a", "")]), propose_as(hire("bo"), [("b", "")])]
+    statuses = simulate(only: [], () => tasks.map_index(2, i => ask_approval(ids[i]).status()))
+    expect statuses.sorted() == [204, 409]
+    expect routes_shown() == if statuses[0] == 204 { ["", "blue V1"] } else { ["red V1", ""] }
   })
 }
