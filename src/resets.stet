@@ -5,9 +5,12 @@ import server/http { Created, Reply, Request, Response, SignedIn, Staff }
 import server/verbs { Verbs }
 import ./access
 import ./planning
-import ./state { database, head_role, Name, Plan, Reset, Route, Status }
+import ./refusals { Refusal }
+import ./state { database, Name, Plan, Reset, State, Status }
+import ./wall
 
 pub fn add_routes(edit router: http.Router<Text>) {
+  router.read("GET /resets", list)
   router.read("GET /resets/:id", show)
 
   // allow(mass-assignment): a setter chooses all of a Route, which is its color and its grade.
@@ -17,16 +20,46 @@ pub fn add_routes(edit router: http.Router<Text>) {
   router.write("POST /resets/:id/approve", approve)
 }
 
-data ResetView { id: Text, setter: Text, status: Status, proposed_at: Moment, lines: Plan }
+data Summary is Json { id: Text, setter: Text, status: Status, proposed_at: Moment }
+
+data SummaryPage { resets: List<Summary>, next: Text? }
+SummaryPage is Json { writes_null = true }
+
+type PageSize = Int where 1 <= it <= 200
+data Wanted is http.Query { status: Status = :pending, from: Text = "", limit: PageSize = 50 }
+
+// Ids are in the order of their proposals, so the oldest comes first.
+fn list(_: SignedIn<Text>, request: Request, wanted: Wanted) -> SummaryPage {
+  database.read(request, state => {
+    rows = state.resets.all_with_key(it => it.status, wanted.status.name)
+    page = rows.page(wanted.from, wanted.limit, (id, reset) => {
+      Summary { id, setter: reset.setter, status: reset.status, proposed_at: reset.proposed_at }
+    })
+
+    SummaryPage { resets: page.items, next: page.next }
+  })
+}
+
+// `obstacle` is why a pending reset would be refused if it were approved now.
+data ResetView {
+  id: Text,
+  setter: Text,
+  status: Status,
+  proposed_at: Moment,
+  lines: Plan,
+  obstacle: Refusal?,
+}
+
 ResetView is Json { writes_null = true }
 
-fn view(id: Str, reset: Reset) -> ResetView {
-  Reset { setter, status, proposed_at, plan } = reset
-  ResetView { id, setter, status, proposed_at, lines: plan }
+fn view(state: State, id: Str) -> ResetView {
+  Reset { setter, status, proposed_at, plan } = planning.find(state, id)
+  obstacle = if status == :pending { wall.obstacle_to(state, plan) } else { none }
+  ResetView { id, setter, status, proposed_at, lines: plan, obstacle }
 }
 
 fn show(_: SignedIn<Text>, request: Request, id: Str) -> ResetView {
-  database.read(request, state => view(id, planning.find(state, id)))
+  database.read(request, state => view(state, id))
 }
 
 type NewPlan = Plan
@@ -40,7 +73,7 @@ fn propose(caller: SignedIn<Text>, request: Request, new: NewReset) -> Response 
     id = tx.new_id()
     reset = Reset { setter: tx.user_id, plan: new.lines, proposed_at: tx.now }
     planning.propose(edit state, id, reset)
-    Created(view(id, reset)).respond()
+    Created(view(state, id)).respond()
   })
 }
 

@@ -1,6 +1,7 @@
 import server/scenarios
 import ./gym {
-  add_row, claim_as, head, hire, holder_of, plan_of, propose_as, refusal, status_of, with_server,
+  add_row, ask_approval, claim_as, head, hire, holder_of, plan_of, propose_as, refusal,
+  routes_shown, status_of, with_server,
 }
 
 test "a proposal is shown to everyone" with scenarios {
@@ -90,5 +91,38 @@ test "removing a setter withdraws their pending resets" with scenarios {
     expect head().delete("/setters/ann").status() == 204
     expect status_of(anns) == "withdrawn" and status_of(bos) == "pending"
     expect ["a", "b", "c"].map(line => holder_of(line)) == ["", "bo", ""]
+  })
+}
+
+test "resets are listed by status, oldest first, a page at a time" with scenarios {
+  with_server(() => {
+    ann = hire("ann")
+    add_row(["a", "b", "c", "d"])
+    ids = ["d", "a", "c", "b"].map(line => propose_as(ann, [(line, "")]))
+    _ = ask_approval(ids[1])
+
+    first = ann.get("/resets?limit=2")
+    expect first.text_at("resets.0.id") == ids[0] and first.text_at("resets.1.id") == ids[2]
+    second = ann.get("/resets?limit=2&from={first.text_at("next")}")
+    expect second.text_at("resets.0.id") == ids[3] and second.json_at("next") == "null"
+
+    approved = ann.get("/resets?status=approved")
+    expect approved.int_at("resets.size") == 1 and approved.text_at("resets.0.id") == ids[1]
+    expect ann.get("/resets?status=lost").status() == 400
+  })
+}
+
+test "a pending reset shows what would stop it now" with scenarios {
+  with_server(() => {
+    add_row(["a", "b"])
+    anns = propose_as(hire("ann"), [("a", "red V1")])
+    bos = propose_as(hire("bo"), [("b", "red V1")])
+    expect head().get("/resets/{bos}").json_at("obstacle") == "null"
+    expect routes_shown() == ["", ""]
+
+    _ = ask_approval(anns)
+    expect head().get("/resets/{bos}").text_at("obstacle.error") == "same_color"
+    _ = head().post("/resets/{bos}/reject", "")
+    expect head().get("/resets/{bos}").json_at("obstacle") == "null"
   })
 }

@@ -56,7 +56,15 @@ pub RouteIndexes is store.Indexes<Text, Route> {
 pub type Plan = Map<Text, Route?>
 
 pub type Status = pending | approved | rejected | withdrawn
+pub Status is Json
+
 pub data Reset { setter: Text, plan: Plan, proposed_at: Moment, status: Status = :pending }
+
+pub data ResetIndexes { status: store.Index<Text> }
+
+pub ResetIndexes is store.Indexes<Text, Reset> {
+  fn add_keys(edit self, _id: Text, reset: Reset) { @status.add(reset.status.name) }
+}
 
 // `reset` is the id of the pending reset that this line is in.
 pub data Claim { setter: Text, reset: Text? = none }
@@ -72,7 +80,7 @@ pub type State {
   pub setters: store.Table<Text, Setter, store.InMemory, SetterIndexes> = store.Table(),  // by name
   pub lines: store.Table<Text, Line> = store.Table(),  // by name
   pub minimums: store.Table<Text, Minimum> = store.Table(),  // by the band's name
-  pub resets: store.Table<Text, Reset> = store.Table(),  // by id
+  pub resets: store.Table<Text, Reset, store.InMemory, ResetIndexes> = store.Table(),  // by id
 
   // These are keyed by line, so a line has at most one of each.
   pub routes: store.Table<Text, Route, store.InMemory, RouteIndexes> = store.Table(),

@@ -1,7 +1,7 @@
 // Putting a plan up on the wall, and what stops one from going up.
 import error
 import ./grades { Band }
-import ./refusals
+import ./refusals { Refusal }
 import ./state { Plan, State }
 
 // Judges the wall as the whole plan leaves it, so neighbors can swap colors in one reset. If this
@@ -30,6 +30,18 @@ pub fn put_up(edit state: State, plan: Plan) {
   change_routes(edit state, plan)
   check_colors(state, plan)
   check_minimums(before, state)
+}
+
+// Tries the plan on a copy of the wall, so that the answer is the one that an approval would get.
+pub fn obstacle_to(state: State, plan: Plan) -> Refusal? {
+  var trial = copy state
+
+  // allow(lost-edit): this is a dry run.
+  put_up(edit trial, plan) catch e {
+    return refusals.describe(e) else panic("put_up only fails with a worded conflict")
+  }
+
+  none
 }
 
 spec fn drops_no_band(before: State, after: State) -> Bool {
