@@ -5,7 +5,7 @@ import server/saved_state { Tx }
 import server/verbs { Verbs }
 import ./lines
 import ./planning
-import ./state { Claim, database, head_role, Name, State }
+import ./state { Claim, database, head_role, Name, Reset, State }
 
 pub fn add_routes(edit router: http.Router<Text>) {
   router.write("PUT /lines/:name/claim", put_claim)
@@ -55,6 +55,13 @@ fn release(edit state: State, tx: Tx, name: Str) {
 // Also withdraws the setter's pending resets.
 pub fn release_all(edit state: State, setter: Str) {
   for name in state.claims.all_with_key(it => it.setter, setter).keys() {
+    invariant every id: Text {
+      identical(state.resets.row(id), (old state).resets.row(id))
+        or ((old state).resets.row(id) is some(was)
+          and was.status == :pending
+          and identical(state.resets.row(id), some(Reset { ..was, status: :withdrawn })))
+    }
+
     if state.claims.get(name)?.reset is some(id) { planning.set_aside(edit state, id, :withdrawn) }
     state.claims.remove(name)
   }

@@ -1,8 +1,7 @@
 // A service where a climbing gym's setters claim lines and get resets approved. state.stet has the
-// stored data and the rules on it, access.stet says who is who, and each other module has one
-// feature's routes.
+// stored data, and access.stet says who is who.
 //
-// NOTES.md lists what must never happen. `State.rules` stops each of those, whichever route tries.
+// NOTES.md lists what must never happen. rules.stet stops each of those, whichever route tries.
 
 import cores
 import keys { Keys }

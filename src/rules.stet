@@ -1,0 +1,176 @@
+// The rules that every change follows. Each is tested before a change is saved, and each is proved
+// for every route.
+part of state
+
+import error
+import server/saved_state { Tx }
+
+pub State is saved_state.Stored {
+  // A setter may be removed while their request is waiting for its turn.
+  fn check_caller(self, user: saved_state.AppUser, _now: Moment) {
+    hash = user.key_hash else return
+    if @setters.get(user.id)?.token_hash != hash { fail error.new(401, code: "token_revoked") }
+  }
+
+  fn rules(before: State, after: State, edit tx: Tx) {
+    // A new table won't compile until it's listed here.
+    State { setters, lines, minimums, resets: _, routes: _, claims: _ } = after
+    is_head = tx.role == head_role
+
+    kept_staffing = tx.keeps_rule(
+      "only the head setter adds or removes a setter",
+      setters.all_changes(before.setters, (_, _, _) => is_head),
+    )
+    proved require kept_staffing
+
+    kept_layout = tx.keeps_rule(
+      "only the head setter lays out the wall",
+      lines.all_changes(before.lines, (_, _, _) => is_head),
+    )
+    proved require kept_layout
+
+    kept_minimums = tx.keeps_rule(
+      "only the head setter chooses a minimum",
+      minimums.all_changes(before.minimums, (_, _, _) => is_head),
+    )
+    proved require kept_minimums
+
+    // The first rule that's broken is the one that's reported.
+    mutual = links_are_mutual(before, after)
+    tx.guard_rule("a line is its neighbor's neighbor", mutual)
+    respected = claims_are_respected(before, after, tx.user_id, is_head)
+    tx.guard_rule("nobody takes over another setter's claim", respected)
+    exist = lines_in_use_exist(before, after)
+    tx.guard_rule("only a line that exists is in use", exist)
+    own_lines = proposes_on_own_lines(before, after, tx.user_id)
+    tx.guard_rule("a setter proposes resets only of their own lines", own_lines)
+    once = decides_once(before, after)
+    tx.guard_rule("a reset is decided once, as it was proposed", once)
+    by_head = may_decide(before, after, tx.user_id, is_head)
+    tx.guard_rule("only the head setter decides on a reset", by_head)
+    distinct = makes_no_clash(before, after)
+    tx.guard_rule("neighboring routes never share a color", distinct)
+    enough = keeps_minimums(before, after)
+    tx.guard_rule("no band drops below its minimum", enough)
+    approved = changes_wall_by_approval(before, after)
+    tx.guard_rule("the wall changes only when a reset is approved", approved)
+    whole = puts_up_whole_resets(before, after)
+    tx.guard_rule("an approved reset goes up whole, on its setter's lines", whole)
+
+    if tx.skips_proof { return }
+    proved require own_lines
+    proved require by_head
+    proved require enough
+
+    // The others rely on a valid state. A new server has one, and every change keeps it so.
+    proved require if before.is_valid() { after.is_valid() }
+    proved require if before.is_valid() { mutual }
+    proved require if before.is_valid() { respected }
+    proved require if before.is_valid() { exist }
+    proved require if before.is_valid() { once }
+    proved require if before.is_valid() { distinct }
+    proved require if before.is_valid() { approved }
+    proved require if before.is_valid() { whole }
+  }
+}
+
+// ## The layout
+
+fn links_are_mutual(before: State, after: State) -> Bool {
+  after.lines.all_changes(before.lines, (name, old_line, new_line) => {
+    (old_neighbors, new_neighbors) = (old_line?.neighbors else [], new_line?.neighbors else [])
+    new_neighbors.all(other => other != name and after.borders(other, name))
+      and old_neighbors.all(other => after.borders(name, other) == after.borders(other, name))
+  })
+}
+
+// Whether `name` lists `other` as its neighbor.
+fn State.borders(self, name: Str, other: Str) -> Bool {
+  @lines.get(name) is some(line) and line.neighbors.has(other)
+}
+
+fn lines_in_use_exist(before: State, after: State) -> Bool {
+  after.lines.all_changes(before.lines, (name, _, _) => after.exists_if_used(name))
+    and after.routes.all_changes(before.routes, (name, _, _) => after.exists_if_used(name))
+    and after.claims.all_changes(before.claims, (name, _, _) => after.exists_if_used(name))
+}
+
+fn State.exists_if_used(self, name: Str) -> Bool {
+  @lines.has(name) or not (@routes.has(name) or @claims.has(name))
+}
+
+// ## Claims and resets
+
+fn claims_are_respected(before: State, after: State, user: Str, is_head: Bool) -> Bool {
+  after.claims.all_changes(before.claims, (_, old_claim, new_claim) => {
+    match (old_claim?.setter, new_claim?.setter) {
+      (none, some(taker)) => taker == user
+      (some(holder), none) => holder == user or is_head
+      (holder, next_holder) => holder == next_holder
+    }
+  })
+}
+
+fn proposes_on_own_lines(before: State, after: State, user: Str) -> Bool {
+  after.resets.all_changes(before.resets, (_, old_reset, new_reset) => {
+    reset = new_reset else return true
+    old_reset is not none or (reset.setter == user and before.holds_all(reset))
+  })
+}
+
+// Whether the reset's setter has claimed each of its lines.
+fn State.holds_all(self, reset: Reset) -> Bool {
+  reset.plan.all((line, _) => @claims.get(line)?.setter == reset.setter)
+}
+
+fn decides_once(before: State, after: State) -> Bool {
+  after.resets.all_changes(before.resets, (_, old_reset, new_reset) => {
+    reset = new_reset else return false
+    proposed = old_reset else return reset.status == :pending
+    proposed.status == :pending and reset == Reset { ..proposed, status: reset.status }
+  })
+}
+
+// The head setter withdraws a reset by removing its setter.
+fn may_decide(before: State, after: State, user: Str, is_head: Bool) -> Bool {
+  after.resets.all_changes(before.resets, (_, _, new_reset) => {
+    reset = new_reset else return true
+    match reset.status {
+      :pending => true
+      :withdrawn => is_head or reset.setter == user
+      :approved | :rejected => is_head
+    }
+  })
+}
+
+// ## The wall
+
+// A clash can come from a new route, or from a new neighbor.
+fn makes_no_clash(before: State, after: State) -> Bool {
+  after.routes.all_changes(before.routes, (name, _, _) => after.clashing_neighbor(name) is none)
+    and after.lines.all_changes(before.lines, (name, _, _) => after.clashing_neighbor(name) is none)
+}
+
+// A band that's already short doesn't have to reach its minimum, but it can't lose a route.
+fn keeps_minimums(before: State, after: State) -> Bool {
+  Band.all.all(band => {
+    after.route_count(band) >= min(before.minimum(band), before.route_count(band))
+  })
+}
+
+fn changes_wall_by_approval(before: State, after: State) -> Bool {
+  after.routes.all_changes(before.routes, (name, _, _) => {
+    id = before.claims.get(name)?.reset else return false
+
+    // `get` would copy the whole plan for each of its lines.
+    after.resets.read(id, reset => reset.status == :approved and reset.plan.has(name)) == true
+  })
+}
+
+fn puts_up_whole_resets(before: State, after: State) -> Bool {
+  after.resets.all_changes(before.resets, (_, _, new_reset) => {
+    reset = new_reset else return true
+    if reset.status != :approved { return true }
+    before.holds_all(reset) and reset.plan.all((name, route) => after.routes.get(name) == route)
+  })
+}

@@ -1,0 +1,53 @@
+// What's true of every state that the server can reach. The rules only see the rows that a change
+// touches, and this is about all of them. None of it runs: rules.stet has it proved.
+part of state
+
+pub spec fn State.is_valid(self) -> Bool {
+  @neighbors_are_mutual()
+    and @colors_are_distinct()
+    and @used_lines_exist()
+    and @pending_resets_hold_their_lines()
+}
+
+pub spec fn State.colors_are_distinct(self) -> Bool {
+  every name: Text, other: Text {
+    not (@are_linked(name, other) and @share_a_color(name, other))
+  }
+}
+
+pub spec fn State.share_a_color(self, name: Str, other: Str) -> Bool {
+  @routes.row(name) is some(route)
+    and @routes.row(other) is some(beside)
+    and route.color == beside.color
+}
+
+// A pending reset's lines stay claimed by its setter, so nothing else can change them meanwhile.
+pub spec fn State.pending_resets_hold_their_lines(self) -> Bool {
+  every id: Text, line: Text {
+    if @resets.row(id) is some(reset) and reset.status == :pending and reset.plan.has(line) {
+      @claims.row(line) is some(held) and held.setter == reset.setter and held.reset == id
+    } else {
+      @claims.row(line)?.reset != id
+    }
+  }
+}
+
+pub spec fn State.used_lines_exist(self) -> Bool {
+  every name: Text {
+    if @claims.row(name) is not none or @routes.row(name) is not none {
+      @lines.row(name) is not none
+    }
+  }
+}
+
+pub spec fn State.neighbors_are_mutual(self) -> Bool {
+  every name: Text, other: Text {
+    if @are_linked(name, other) { name != other and @are_linked(other, name) }
+  }
+}
+
+pub spec fn State.are_linked(self, name: Str, other: Str) -> Bool {
+  @lines.row(name) is some(line) and line.neighbors.has(other)
+}
+
+pub proof fn new_state_is_valid() { claim State {}.is_valid() }
