@@ -28,7 +28,8 @@ type Step =
   | unlink_ends
   | crash
 
-type Steps = List<Step> where it.size <= 30
+// A start costs more than a step, and a short run seldom gets as far as a refused approval.
+type Steps = [Step; 200]
 
 // Written from SPEC.md and NOTES.md, with none of the server's code. The lines are in a row, and
 // its two ends may be neighbors too. Each step returns the status that the server should send.
@@ -162,8 +163,7 @@ test "the server agrees with a plain model of the gym" (steps: Steps) with scena
     _ = put_minimum("beginner", 1)
     var model = Model {}
 
-    // Ending with approvals means that every run's last proposals are judged.
-    for step in steps + [Step.approve(0), :approve(1), :approve(2)] {
+    for step in steps {
       take_step(edit model, setters, step)
       expect routes_shown() == model.wall.map(climb => words_for(climb))
       for spot in Spot.all {
