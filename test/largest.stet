@@ -1,0 +1,112 @@
+// Runs the built server on the largest gym that it allows: 2,000 lines with the longest names, 32
+// neighbors each, and resets of the whole wall.
+import error
+import exec
+import json { Json }
+import settings
+import tasks
+import web
+
+const line_count = 2_000
+const neighbors_each_side = 16
+const head_token: Literal = "a-token-for-this-script-only"
+
+data Named is Json { name: Text }
+data Hired is Json { token: Text }
+data Route is Json { color: Text, grade: Int }
+data NewReset is Json { lines: Map<Text, Route?> }
+data Proposed is Json { id: Text }
+data Line is Json { name: Text, neighbors: List<Text>, route: Route?, claimed_by: Text? }
+data Wall is Json { lines: List<Line> }
+
+// Starts the server, and waits until it says that it's ready.
+fn start() -> exec.Child {
+  program = settings.program("PROGRAM") else panic("PROGRAM isn't set")
+  options = exec.Start {
+    output: :pipe,
+    error: :discard,
+    settings: [exec.EnvVar { name: "HEAD_TOKEN", value: "{head_token}" }],
+    overrides: exec.any_environment(),
+  }
+
+  :started(server) = exec.start(program, options) else panic("the server didn't start")
+  if Exec.stream(server, :output)?.next() is none { panic("the server didn't start") }
+  server
+}
+
+fn name_of(line: Int) -> Text { (line % line_count).zero_pad(64) }
+
+// Every neighbor is an odd number of lines away, so two colors are enough.
+fn route_on(line: Int, colors: [Str]) -> Route {
+  Route { color: colors[line % 2], grade: line % 18 }
+}
+
+fn for_each_line(act: fn(Int) fails error.Error) {
+  _ = tasks.map_index(50, first => for line in first..line_count by 50 { act(line) })
+}
+
+fn send(client: web.Client, method: Literal, path: Url) {
+  _ = client.request(path, web.Request { method: "{method}" })
+}
+
+// Returns the reply's status.
+fn add_line(head: web.Client, name: Str) -> Int {
+  request = web.Request { method: "POST", body: :json(json.encode(Named { name })) }
+  :response(reply) = head.send("/lines", request) else panic("the server didn't answer")
+  reply.status
+}
+
+fn lay_out_wall(head: web.Client) {
+  for_each_line(line => if add_line(head, name_of(line)) != 201 { panic("a line was refused") })
+  if add_line(head, "extra") != 409 { panic("the gym took too many lines") }
+  for_each_line(line => {
+    for step in 0..neighbors_each_side {
+      send(head, "PUT", "/lines/{name_of(line)}/neighbors/{name_of(line + 2 * step + 1)}")
+    }
+  })
+}
+
+// Claims every line, and returns the id of a reset of them all.
+fn propose_all(setter: web.Client, colors: [Str]) -> Text {
+  for_each_line(line => send(setter, "PUT", "/lines/{name_of(line)}/claim"))
+  lines = Map.of(
+    List.filled_by(line_count, line => line),
+    line => (name_of(line), some(route_on(line, colors))),
+  )
+  setter.post_json<Proposed>("/resets", json.encode(NewReset { lines })).id
+}
+
+fn main() {
+  url = settings.url("URL") else panic("URL isn't set")
+  var server = start()
+  head = web.Client { site: web.site(url), auth: web.bearer_from_secret("{head_token}", url) }
+  token = head.post_json<Hired>("/setters", json.encode(Named { name: "ann" })).token
+  ann = web.Client { site: web.site(url), auth: web.bearer_from_secret(token, url) }
+
+  lay_out_wall(head)
+
+  // The second reset swaps every color, which only works all at once.
+  for colors in [["purple", "yellow"], ["yellow", "purple"]] {
+    id = propose_all(ann, colors)
+    send(head, "GET", "/resets/{id}")
+    send(head, "POST", "/resets/{id}/approve")
+  }
+
+  send(head, "POST", "/resets/{propose_all(ann, ["red", "blue"])}/reject")
+  _ = propose_all(ann, ["red", "blue"])
+  send(head, "DELETE", "/setters/ann")
+  send(head, "GET", "/lines")
+
+  // All of that is really on the disk.
+  _ = exec.stop(server, :kill, 0s)
+  server = start()
+  wall = head.get_json<Wall>("/lines")
+  if wall.lines.size != line_count { panic("lines are lost") }
+  for at, line in wall.lines {
+    if line.neighbors.size != 2 * neighbors_each_side { panic("neighbors are lost") }
+    if line.route != route_on(at, ["yellow", "purple"]) { panic("a route is wrong") }
+    if line.claimed_by is not none { panic("a removed setter still has a claim") }
+  }
+
+  if exec.stop(server, :term, 10s) is not :exited(0) { panic("the server didn't stop cleanly") }
+}
