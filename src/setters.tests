@@ -1,5 +1,5 @@
 import server/scenarios { anonymous, kill, start }
-import ./gym { head, hire, named, refusal, with_server }
+import ./gym { add_row, claim_as, head, hire, holder_of, named, refusal, with_server }
 
 test "only the head setter adds setters, and their tokens outlast a crash" with scenarios {
   with_server(() => {
@@ -37,5 +37,15 @@ test "a removed setter's token stays dead, even if the name is used again" with 
     new_ann = hire("ann")
     expect ann.get("/setters").status() == 401
     expect new_ann.get("/setters").status() == 200
+  })
+}
+
+test "a new setter isn't sent the stored replies of an old one with their name" with scenarios {
+  with_server(() => {
+    add_row(["a"])
+    expect claim_as(hire("ann").with_header("idempotency-key", "k"), "a").status() == 204
+    _ = head().delete("/setters/ann")
+    repeat = claim_as(hire("ann").with_header("idempotency-key", "k"), "a")
+    expect refusal(repeat) == "409 already_done" and holder_of("a") == ""
   })
 }
