@@ -11,3 +11,14 @@
 4. Only the head setter approves a reset or chooses a minimum.
 5. A line is claimed by one setter at a time, and nobody can take over another's claim.
 6. A reset changes only lines that its setter has claimed.
+
+## Other rules
+- Colors and minimums are judged at approval, and not when a reset is proposed. A reset whose approval is refused stays pending, and can be approved later.
+- A line is in at most one pending reset. To change a reset, its setter withdraws it and proposes another.
+- A setter keeps their claims when their reset is rejected or withdrawn. Claims don't expire.
+- A minimum may be set higher than the number of routes on the wall.
+- Two lines can't be made neighbors while their routes share a color. Removing a line doesn't make its neighbors into neighbors of each other.
+- Claiming a line that you hold, linking lines that are neighbors, and parting lines that aren't, all succeed and change nothing.
+- A lost token is replaced by removing the setter and adding them again, which releases their claims. The head setter's is replaced by restarting with a new `HEAD_TOKEN`.
+- Decided resets are kept for good, under their setter's name. Setters are trusted staff, and have no quota on claims or resets.
+- A gym has at most 2,000 lines, a line at most 32 neighbors, and a request's body at most 1 MiB.
