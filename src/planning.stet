@@ -32,8 +32,24 @@ pub fn find_pending(state: State, id: Str) -> Reset {
   reset
 }
 
+pub spec fn can_approve(state: State, id: Str) -> Bool {
+  state.resets.row(id) is some(reset)
+    and reset.status == :pending
+    and wall.is_sound(state, reset.plan)
+}
+
 // Puts the reset on the wall, and releases its lines.
 pub fn approve(edit state: State, id: Str) {
+  // The rules would hold if every approval were refused or ignored, so these say that it isn't.
+  claim if (old state).is_valid() { succeeds == can_approve(old state, id) }
+  claim if succeeds and (old state).resets.row(id) is some(proposed) {
+    state.resets.row(id)?.status == :approved and every line: Text {
+      state.routes.row(line) == wall.route_after(old state, proposed.plan, line)
+        and state.claims.row(line)
+          == if proposed.plan.has(line) { none } else { (old state).claims.row(line) }
+    }
+  }
+
   reset = find_pending(state, id)
   wall.put_up(edit state, reset.plan)
   state.resets.put(id, Reset { ..reset, status: :approved })

@@ -6,7 +6,7 @@ import server/verbs { Verbs }
 import ./access
 import ./planning
 import ./refusals { Refusal }
-import ./state { database, Name, Plan, Reset, State, Status }
+import ./state { database, head_role, Name, Plan, Reset, State, Status }
 import ./wall
 
 pub fn add_routes(edit router: http.Router<Text>) {
@@ -98,6 +98,11 @@ fn reject(caller: Staff<Text>, request: Request, id: Str) -> Response {
 
 fn approve(caller: Staff<Text>, request: Request, id: Str) -> Response {
   database.write(request, caller, (state, tx) => {
+    // Nothing else in this change can turn a sound reset away.
+    claim if (old state).is_valid() {
+      succeeds == (tx.role == head_role and planning.can_approve(old state, id))
+    }
+
     access.require_head(tx)
     planning.approve(edit state, id)
     http.empty(204)

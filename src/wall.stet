@@ -1,8 +1,10 @@
 // Putting a plan up on the wall, and what stops one from going up.
+part soundness
+
 import error
 import ./grades { Band }
 import ./refusals { Refusal }
-import ./state { Plan, State }
+import ./state { Plan, Route, State }
 
 // Judges the wall as the whole plan leaves it, so neighbors can swap colors in one reset. If this
 // fails, `state` has the refused plan on it, and the caller has to discard it, as a change does.
@@ -11,6 +13,9 @@ pub fn put_up(edit state: State, plan: Plan) {
     state.routes.row(line) == (plan.get(line) else (old state).routes.row(line))
   }
 
+  claim if (old state).is_valid() { succeeds == is_sound(old state, plan) }
+
+  // The same, going by the wall that it leaves.
   claim if (old state).is_valid() {
     succeeds == (state.colors_are_distinct() and drops_no_band(old state, state))
   }
@@ -34,6 +39,8 @@ pub fn put_up(edit state: State, plan: Plan) {
 
 // Tries the plan on a copy of the wall, so that the answer is the one that an approval would get.
 pub fn obstacle_to(state: State, plan: Plan) -> Refusal? {
+  claim if state.is_valid() { (result is none) == is_sound(state, plan) }
+
   var trial = copy state
 
   // allow(lost-edit): this is a dry run.
@@ -56,9 +63,36 @@ fn change_routes(edit state: State, plan: Plan) {
     state.routes.row(line) == (plan.get(line) else (old state).routes.row(line))
   }
 
-  for line, planned in plan {
-    if planned is some(route) { state.routes.put(line, route) } else { state.routes.remove(line) }
+  claim every band: Band {
+    state.route_count(band) == count_after(old state, plan, band)
   }
+
+  for line, planned in plan {
+    invariant every other: Text {
+      state.routes.row(other)
+        == if _rest.has(other) {
+          (old state).routes.row(other)
+        } else {
+          route_after(old state, plan, other)
+        }
+    }
+
+    invariant every band: Band {
+      band_size(state, band) + net_gain(old state, _rest.entry_list(), band)
+        == band_size(old state, band) + net_gain(old state, plan.entry_list(), band)
+    }
+
+    change_route(edit state, line, planned)
+  }
+}
+
+fn change_route(edit state: State, line: Str, planned: Route?) {
+  claim every band: Band {
+    band_size(state, band) - band_size(old state, band)
+      == one_if_in(band, planned) - one_if_in(band, (old state).routes.row(line))
+  }
+
+  if planned is some(route) { state.routes.put(line, route) } else { state.routes.remove(line) }
 }
 
 // Lines that the plan doesn't touch were distinct before, so only its own need a look.
