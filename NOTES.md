@@ -11,6 +11,7 @@
 4. Only the head setter approves a reset or chooses a minimum.
 5. A line is claimed by one setter at a time, and nobody can take over another's claim.
 6. A reset changes only lines that its setter has claimed.
+7. Every claim and every pending reset belongs to a setter who still exists.
 
 ## Other rules
 - Colors and minimums are judged at approval, and not when a reset is proposed. A reset whose approval is refused stays pending, and can be approved later.

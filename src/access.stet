@@ -5,7 +5,7 @@ import keys
 import server/auth
 import server/http
 import server/saved_state { Tx }
-import ./state { database, head_name, head_role, setter_role }
+import ./state { database, head_name, head_role, setter_role, State }
 
 // The head setter's token is a setting, and the others' are the ones that the head setter issued.
 pub fn sign_in(request: http.SignInRequest, head_token: keys.Key) -> auth.SignIn<Text> {
@@ -27,4 +27,12 @@ pub fn require_head(tx: Tx) {
   claim succeeds == (tx.role == head_role)
 
   if tx.role != head_role { fail error.forbidden("only the head setter may do that") }
+}
+
+// `check_caller` has already refused a setter who was removed. The proof of the rules can't see
+// that either, so a change that gives the caller a claim calls this too.
+pub fn require_setter(state: State, tx: Tx) {
+  claim succeeds == state.is_setter(tx.user_id)
+
+  if not state.has_setter(tx.user_id) { fail error.new(401, code: "token_revoked") }
 }

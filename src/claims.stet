@@ -3,6 +3,7 @@ import error
 import server/http { Request, Response, SignedIn }
 import server/saved_state { Tx }
 import server/verbs { Verbs }
+import ./access
 import ./lines
 import ./planning
 import ./state { Claim, database, head_role, Name, Reset, State }
@@ -14,6 +15,7 @@ pub fn add_routes(edit router: http.Router<Text>) {
 
 fn put_claim(caller: SignedIn<Text>, request: Request, name: Name) -> Response {
   database.write(request, caller, (state, tx) => {
+    access.require_setter(state, tx)
     claim_line(edit state, tx.user_id, name)
     http.empty(204)
   })
@@ -54,7 +56,54 @@ fn release(edit state: State, tx: Tx, name: Str) {
 
 // Also withdraws the setter's pending resets.
 pub fn release_all(edit state: State, setter: Str) {
-  for name in state.claims.all_with_key(it => it.setter, setter).keys() {
+  claim if (old state).is_valid() { state.is_valid() }
+
+  // All of this setter's claims go, and nobody else's.
+  claim if (old state).is_valid() {
+    succeeds and every line: Text {
+      state.claims.row(line)
+        == if (old state).claims.row(line)?.setter == setter {
+          none
+        } else {
+          (old state).claims.row(line)
+        }
+    }
+  }
+
+  // The same goes for pending resets.
+  claim if (old state).is_valid() {
+    every id: Text {
+      if (old state).resets.row(id) is some(was) {
+        state.resets.row(id)?.status
+          == if was.setter == setter and was.status == :pending { :withdrawn } else { was.status }
+      }
+    }
+  }
+
+  names = state.claims.all_with_key(it => it.setter, setter).keys()
+  for done, name in names {
+    invariant if (old state).is_valid() { state.pending_resets_hold_their_lines() }
+    invariant if (old state).is_valid() {
+      every line: Text {
+        if (old state).claims.row(line)?.setter == setter {
+          if names[..done].has(line) {
+            state.claims.row(line) is none
+          } else {
+            state.claims.row(line)?.setter == setter
+          }
+        } else {
+          state.claims.row(line) == (old state).claims.row(line)
+        }
+      }
+    }
+
+    invariant if (old state).is_valid() {
+      every id: Text {
+        (old state).resets.row(id)?.setter == setter
+          or identical(state.resets.row(id), (old state).resets.row(id))
+      }
+    }
+
     invariant every id: Text {
       identical(state.resets.row(id), (old state).resets.row(id))
         or ((old state).resets.row(id) is some(was)

@@ -56,6 +56,8 @@ pub State is saved_state.Stored {
     tx.guard_rule("the wall changes only when a reset is approved", approved)
     whole = puts_up_whole_resets(before, after)
     tx.guard_rule("an approved reset goes up whole, on its setter's lines", whole)
+    staffed = work_has_setters(before, after)
+    tx.guard_rule("a claim or a pending reset belongs to a setter who exists", staffed)
 
     if tx.skips_proof { return }
     proved require own_lines
@@ -71,6 +73,7 @@ pub State is saved_state.Stored {
     proved require if before.is_valid() { distinct }
     proved require if before.is_valid() { approved }
     proved require if before.is_valid() { whole }
+    proved require if before.is_valid() { staffed }
   }
 }
 
@@ -141,6 +144,25 @@ fn may_decide(before: State, after: State, user: Str, is_head: Bool) -> Bool {
       :approved | :rejected => is_head
     }
   })
+}
+
+// This can be broken by saving a claim or a reset, or by removing a setter.
+fn work_has_setters(before: State, after: State) -> Bool {
+  after.claims.all_new_values(before.claims, held => held.setter, name => after.has_setter(name))
+    and after.resets.all_changes(before.resets, (_, _, new_reset) => {
+      reset = new_reset else return true
+      reset.status != :pending or after.has_setter(reset.setter)
+    })
+    and after.setters.all_changes(before.setters, (name, _, _) => {
+      after.has_setter(name) or not after.has_work(name)
+    })
+}
+
+fn State.has_work(self, setter: Str) -> Bool {
+  claim if @is_idle(setter) { not result }
+
+  pending = @resets.all_with_key(it => it.status, Status.pending.name).values()
+  @claims.count_by(it => it.setter, setter) > 0 or pending.any(reset => reset.setter == setter)
 }
 
 // ## The wall

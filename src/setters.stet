@@ -7,7 +7,7 @@ import server/http { Created, Reply, Request, Response, SignedIn, Staff }
 import server/verbs { Verbs }
 import ./access
 import ./claims
-import ./state { database, head_name, Name, Setter }
+import ./state { database, head_name, Name, Setter, State }
 
 pub fn add_routes(edit router: http.Router<Text>) {
   router.read("GET /setters", list)
@@ -39,12 +39,24 @@ fn add(caller: Staff<Text>, request: Request, new: NamedSetter) -> Response {
 fn remove(caller: Staff<Text>, request: Request, name: Name) -> Response {
   database.write(request, caller, (state, tx) => {
     access.require_head(tx)
-    if not state.setters.has(name) { fail error.not_found("there's no such setter") }
-    state.setters.remove(name)
-    claims.release_all(edit state, name)
+    dismiss(edit state, name)
 
     // A later setter may get this name, and mustn't be sent this one's stored replies.
     tx.withhold_stored_responses(name)
     http.empty(204)
   })
+}
+
+fn dismiss(edit state: State, name: Str) {
+  claim if (old state).is_valid() {
+    state.is_valid() and succeeds == ((old state).setters.row(name) is not none)
+  }
+
+  claim if (old state).is_valid() and succeeds {
+    state.setters.row(name) is none and state.is_idle(name)
+  }
+
+  if not state.setters.has(name) { fail error.not_found("there's no such setter") }
+  claims.release_all(edit state, name)
+  state.setters.remove(name)
 }

@@ -92,6 +92,8 @@ pub State is store.Tables
 
 pub const database = saved_state.Database<State>.new()
 
+pub fn State.has_setter(self, name: Str) -> Bool { name == head_name or @setters.has(name) }
+
 pub fn State.minimum(self, band: Band) -> Minimum { @minimums.get(band.name) else 0 }
 
 pub fn State.route_count(self, band: Band) -> Int { @routes.count_by(it => it.band, band.easiest) }

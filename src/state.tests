@@ -4,6 +4,7 @@
 fn gym() -> State {
   var state = State {}
   state.setters.put("ann", Setter { token_hash: "a" })
+  state.setters.put("bo", Setter { token_hash: "b" })
   state.lines.put("a", Line { neighbors: ["b"] })
   state.lines.put("b", Line { neighbors: ["a"] })
   state.lines.put("c", Line {})
@@ -28,9 +29,9 @@ fn broken_rule(user: Str, make_edit: fn(edit State)) -> Text {
 
 test "only the head setter adds or removes a setter" {
   rule = "only the head setter adds or removes a setter"
-  expect broken_rule("head", state => state.setters.remove("ann")) == ""
+  expect broken_rule("head", state => state.setters.remove("bo")) == ""
   expect broken_rule("bo", state => state.setters.remove("ann")) == rule
-  expect broken_rule("ann", state => state.setters.put("bo", Setter { token_hash: "b" })) == rule
+  expect broken_rule("ann", state => state.setters.put("cy", Setter { token_hash: "c" })) == rule
 }
 
 test "only the head setter lays out the wall" {
@@ -102,6 +103,25 @@ test "only the head setter decides on a reset" {
   expect broken_rule("bo", state => set_status(edit state, "open", :withdrawn)) == rule
   expect broken_rule("ann", state => set_status(edit state, "open", each(:approved, :rejected)))
     == rule
+}
+
+// Removes Ann, and does either part of tidying up after her.
+fn remove_ann(edit state: State, releases: Bool, withdraws: Bool) {
+  state.setters.remove("ann")
+  if releases { state.claims.remove("a") }
+  if withdraws { set_status(edit state, "open", :withdrawn) }
+}
+
+test "a claim or a pending reset belongs to a setter who exists" {
+  rule = "a claim or a pending reset belongs to a setter who exists"
+  (releases, withdraws) = (each(false, true), each(false, true))
+  expect broken_rule("head", state => remove_ann(edit state, releases, withdraws))
+    == if releases and withdraws { "" } else { rule }
+
+  expect broken_rule("head", state => state.claims.put("c", Claim { setter: "head" })) == ""
+  expect broken_rule("cy", state => state.claims.put("c", Claim { setter: "cy" })) == rule
+  empty = Reset { setter: "cy", plan: Map(), proposed_at: Moment.epoch() }
+  expect broken_rule("cy", state => state.resets.put("new", empty)) == rule
 }
 
 test "neighboring routes never share a color" {

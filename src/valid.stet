@@ -7,6 +7,8 @@ pub spec fn State.is_valid(self) -> Bool {
     and @colors_are_distinct()
     and @used_lines_exist()
     and @pending_resets_hold_their_lines()
+    and @claims_have_setters()
+    and @pending_resets_have_setters()
 }
 
 pub spec fn State.colors_are_distinct(self) -> Bool {
@@ -30,6 +32,32 @@ pub spec fn State.pending_resets_hold_their_lines(self) -> Bool {
       @claims.row(line)?.reset != id
     }
   }
+}
+
+pub spec fn State.claims_have_setters(self) -> Bool {
+  every line: Text {
+    if @claims.row(line) is some(held) { @is_setter(held.setter) }
+  }
+}
+
+// Removing a setter finds their pending resets through their claims, so it would miss an empty one.
+pub spec fn State.pending_resets_have_setters(self) -> Bool {
+  every id: Text {
+    if @resets.row(id) is some(reset) and reset.status == :pending {
+      @is_setter(reset.setter) and not reset.plan.is_empty()
+    }
+  }
+}
+
+// Whether this setter has no claim and no pending reset.
+pub spec fn State.is_idle(self, setter: Str) -> Bool {
+  every line: Text { @claims.row(line)?.setter != setter } and every id: Text {
+    not (@resets.row(id) is some(reset) and reset.status == :pending and reset.setter == setter)
+  }
+}
+
+pub spec fn State.is_setter(self, name: Str) -> Bool {
+  name == head_name or @setters.row(name) is not none
 }
 
 pub spec fn State.used_lines_exist(self) -> Bool {
