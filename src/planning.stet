@@ -8,15 +8,40 @@ pub fn find(state: State, id: Str) -> Reset {
   state.resets.get(id) else fail error.not_found("there's no such reset")
 }
 
+pub spec fn is_planned(state: State, line: Str) -> Bool {
+  any id: Text { is_pending_on(state, id, line) }
+}
+
+spec fn is_pending_on(state: State, id: Str, line: Str) -> Bool {
+  state.resets.row(id) is some(reset) and reset.status == :pending and reset.plan.has(line)
+}
+
+pub spec fn can_propose(state: State, setter: Str, plan: Plan) -> Bool {
+  every line: Text {
+    if plan.has(line) {
+      state.claims.row(line)?.setter == setter and not is_planned(state, line)
+    }
+  }
+}
+
 // Colors and minimums aren't tested here, since the wall may change before the approval.
 pub fn propose(edit state: State, id: Str, reset: Reset) {
+  claim if (old state).is_valid() { succeeds == can_propose(old state, reset.setter, reset.plan) }
+  claim if succeeds { identical(state.resets.row(id), some(reset)) }
+
   for line, _ in reset.plan {
     held = state.claims.get(line)
     if held?.setter != reset.setter {
       fail refusals.conflict("not_claimed", `you haven't claimed {line}`, [("line", line)])
     }
 
-    if held?.reset is some(other) { fail in_pending_reset(line, other) }
+    if held?.reset is some(other) {
+      prove if state.is_valid() {
+        is_pending_on(state, other, line) and is_planned(state, line)
+      }
+
+      fail in_pending_reset(line, other)
+    }
   }
 
   state.resets.insert(id, reset)

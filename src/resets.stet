@@ -70,6 +70,10 @@ data NewReset is Json { lines: NewPlan }
 
 fn propose(caller: SignedIn<Text>, request: Request, new: NewReset) -> Response {
   database.write(request, caller, (state, tx) => {
+    claim if (old state).is_valid() {
+      succeeds == planning.can_propose(old state, tx.user_id, new.lines)
+    }
+
     id = tx.new_id()
     reset = Reset { setter: tx.user_id, plan: new.lines, proposed_at: tx.now }
     planning.propose(edit state, id, reset)
