@@ -4,7 +4,7 @@ import server/http { Request, Response, SignedIn, Staff }
 import server/verbs { Verbs }
 import ./access
 import ./grades { Band, Grade }
-import ./state { database, Minimum, State }
+import ./state { database, head_role, Minimum, State }
 
 pub fn add_routes(edit router: http.Router<Text>) {
   router.read("GET /bands", list)
@@ -33,6 +33,14 @@ data NewMinimum is Json { minimum: Minimum }
 // A minimum may be more than the wall has, since that's how a new gym sets its targets.
 fn set_minimum(caller: Staff<Text>, request: Request, band: Band, new: NewMinimum) -> Response {
   database.write(request, caller, (state, tx) => {
+    // The claims about minimums all read `State.minimum`, so this ties it to what was chosen.
+    claim succeeds == (tx.role == head_role)
+    claim if succeeds {
+      every other: Band {
+        state.minimum(other) == if other == band { new.minimum } else { (old state).minimum(other) }
+      }
+    }
+
     access.require_head(tx)
     state.minimums.put(band.name, new.minimum)
     http.json_of(200, view(state, band))

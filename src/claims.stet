@@ -45,12 +45,28 @@ fn claim_line(edit state: State, setter: Str, name: Str) {
 }
 
 fn release(edit state: State, tx: Tx, name: Str) {
+  claim if (old state).is_valid() {
+    succeeds
+      == ((old state).claims.row(name) is some(taken)
+        and (taken.setter == tx.user_id or tx.role == head_role)
+        and not planning.is_planned(old state, name))
+  }
+
+  claim if succeeds { state.claims.row(name) is none }
+
   held = state.claims.get(name) else fail error.not_found("there's no such claim")
   if held.setter != tx.user_id and tx.role != head_role {
     fail error.forbidden("that claim is another setter's", code: "not_yours")
   }
 
-  if held.reset is some(id) { fail planning.in_pending_reset(name, id) }
+  if held.reset is some(id) {
+    prove if state.is_valid() {
+      planning.is_pending_on(state, id, name) and planning.is_planned(state, name)
+    }
+
+    fail planning.in_pending_reset(name, id)
+  }
+
   state.claims.remove(name)
 }
 

@@ -69,6 +69,13 @@ fn add(caller: Staff<Text>, request: Request, new: NewLine) -> Response {
 
 fn remove(caller: Staff<Text>, request: Request, name: Name) -> Response {
   database.write(request, caller, (state, tx) => {
+    claim if succeeds and (old state).is_valid() {
+      every left: Text, right: Text {
+        state.are_linked(left, right)
+          == ((old state).are_linked(left, right) and left != name and right != name)
+      }
+    }
+
     access.require_head(tx)
 
     // Only a reset may take a route down, since that's where the minimums are kept.
@@ -84,6 +91,14 @@ fn remove(caller: Staff<Text>, request: Request, name: Name) -> Response {
 
 fn link(caller: Staff<Text>, request: Request, name: Name, other: Name) -> Response {
   database.write(request, caller, (state, tx) => {
+    // Colors are only compared between linked lines, so a link that got lost would hide a clash.
+    claim if succeeds {
+      every left: Text, right: Text {
+        state.are_linked(left, right)
+          == ((old state).are_linked(left, right) or is_pair(left, right, name, other))
+      }
+    }
+
     access.require_head(tx)
     if name == other { fail error.bad_request("a line can't be its own neighbor") }
     add_neighbor(edit state, name, other)
@@ -95,11 +110,22 @@ fn link(caller: Staff<Text>, request: Request, name: Name, other: Name) -> Respo
 
 fn unlink(caller: Staff<Text>, request: Request, name: Name, other: Name) -> Response {
   database.write(request, caller, (state, tx) => {
+    claim if succeeds {
+      every left: Text, right: Text {
+        state.are_linked(left, right)
+          == ((old state).are_linked(left, right) and not is_pair(left, right, name, other))
+      }
+    }
+
     access.require_head(tx)
     drop_neighbor(edit state, name, other)
     drop_neighbor(edit state, other, name)
     http.empty(204)
   })
+}
+
+spec fn is_pair(left: Str, right: Str, name: Str, other: Str) -> Bool {
+  (left == name and right == other) or (left == other and right == name)
 }
 
 fn add_neighbor(edit state: State, name: Str, other: Str) {

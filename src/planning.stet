@@ -12,7 +12,7 @@ pub spec fn is_planned(state: State, line: Str) -> Bool {
   any id: Text { is_pending_on(state, id, line) }
 }
 
-spec fn is_pending_on(state: State, id: Str, line: Str) -> Bool {
+pub spec fn is_pending_on(state: State, id: Str, line: Str) -> Bool {
   state.resets.row(id) is some(reset) and reset.status == :pending and reset.plan.has(line)
 }
 
@@ -84,6 +84,13 @@ pub fn approve(edit state: State, id: Str) {
 // Ends a reset without touching the wall. Its setter keeps the lines, and so can propose another.
 pub fn set_aside(edit state: State, id: Str, status: Status) {
   require status is :rejected | :withdrawn
+  claim succeeds == ((old state).resets.row(id)?.status == :pending)
+  claim if succeeds { state.resets.row(id)?.status == status }
+  claim if (old state).is_valid() {
+    every line: Text {
+      state.claims.row(line)?.setter == (old state).claims.row(line)?.setter
+    }
+  }
 
   reset = find_pending(state, id)
   state.resets.put(id, Reset { ..reset, status })

@@ -83,6 +83,12 @@ fn propose(caller: SignedIn<Text>, request: Request, new: NewReset) -> Response 
 
 fn withdraw(caller: SignedIn<Text>, request: Request, id: Str) -> Response {
   database.write(request, caller, (state, tx) => {
+    claim succeeds
+      == ((old state).resets.row(id) is some(reset)
+        and reset.status == :pending
+        and reset.setter == tx.user_id)
+    claim if succeeds { state.resets.row(id)?.status == :withdrawn }
+
     if planning.find(state, id).setter != tx.user_id {
       fail error.forbidden("that reset is another setter's", code: "not_yours")
     }
@@ -94,6 +100,9 @@ fn withdraw(caller: SignedIn<Text>, request: Request, id: Str) -> Response {
 
 fn reject(caller: Staff<Text>, request: Request, id: Str) -> Response {
   database.write(request, caller, (state, tx) => {
+    claim succeeds == (tx.role == head_role and (old state).resets.row(id)?.status == :pending)
+    claim if succeeds { state.resets.row(id)?.status == :rejected }
+
     access.require_head(tx)
     planning.set_aside(edit state, id, :rejected)
     http.empty(204)
