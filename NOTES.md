@@ -12,6 +12,7 @@
 5. A line is claimed by one setter at a time, and nobody can take over another's claim.
 6. A reset changes only lines that its setter has claimed.
 7. Every claim and every pending reset belongs to a setter who still exists.
+8. No other setter has the head setter's name.
 
 ## Other rules
 - Colors and minimums are judged at approval, and not when a reset is proposed. A reset whose approval is refused stays pending, and can be approved later.

@@ -23,6 +23,13 @@ pub State is saved_state.Stored {
     )
     proved require kept_staffing
 
+    // Claims and resets go by name, so such a setter would share the head setter's.
+    kept_head_name = tx.keeps_rule(
+      "nobody else takes the head setter's name",
+      setters.all_changes(before.setters, (name, _, setter) => setter is none or name != head_name),
+    )
+    proved require kept_head_name
+
     kept_layout = tx.keeps_rule(
       "only the head setter lays out the wall",
       lines.all_changes(before.lines, (_, _, _) => is_head),

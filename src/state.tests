@@ -34,6 +34,13 @@ test "only the head setter adds or removes a setter" {
   expect broken_rule("ann", state => state.setters.put("cy", Setter { token_hash: "c" })) == rule
 }
 
+test "nobody else takes the head setter's name" {
+  rule = "nobody else takes the head setter's name"
+  setter = Setter { token_hash: "c" }
+  expect broken_rule("head", state => state.setters.put("cy", setter)) == ""
+  expect broken_rule("head", state => state.setters.put("head", setter)) == rule
+}
+
 test "only the head setter lays out the wall" {
   rule = "only the head setter lays out the wall"
   expect broken_rule("head", state => state.lines.put("d", Line {})) == ""
