@@ -1,151 +1,65 @@
-// The whole server, against a plain model and under faults.
+// The whole server, against the plain model in model.tests and under faults.
+import json { Json }
 import tasks
-import server/scenarios { kill, start }
+import server/scenarios { kill, Reply, start, TestClient }
 import ./gym {
-  add_row, ask_approval, claim_as, head, hire, holder_of, join, plan_of, propose_as, put_minimum,
-  reset_wall, routes_shown, status_of, with_server,
+  add_row, ask_approval, claim_as, head, hire, holder_of, join, named, plan_of, propose_as,
+  put_minimum, refusal, reset_wall, routes_shown, status_of, with_server,
 }
-
-// The gym is tiny, so that random steps often meet. The two grades are either side of a band's
-// edge.
-type Who = ann | bo
-type Spot = a | b | c
-type Hue = red | blue
-type Level = beginner | intermediate
-data Climb { hue: Hue, level: Level }
-data Proposal { id: Text, who: Who, plan: Map<Spot, Climb?>, is_open: Bool = true }
+import ./model { Changes, Climb, count_in, Level, Model, Spot, Who }
 
 type Few = Int where 0 <= it <= 3
 
+// A `Few` that picks a reset counts back from the latest.
 type Step =
+  | add_line(Spot)
+  | remove_line(Spot)
+  | link(Spot, Spot)
+  | unlink(Spot, Spot)
+  | set_minimum(Level, Few)
   | claim_spot(Who, Spot)
   | release(Who, Spot)
   | propose(Who, Spot, Climb?, Spot, Climb?)
   | approve(Few)
   | reject(Few)
-  | set_minimum(Level, Few)
-  | link_ends
-  | unlink_ends
   | crash
 
 // A start costs more than a step, and a short run seldom gets as far as a refused approval.
 type Steps = [Step; 200]
 
-// Written from SPEC.md and NOTES.md, with none of the server's code. The lines are in a row, and
-// its two ends may be neighbors too. Each step returns the status that the server should send.
-type Model {
-  wall: List<Climb?> = [
-    Climb { hue: :red, level: :beginner },
-    none,
-    Climb { hue: :blue, level: :intermediate },
-  ],
-  holders: List<Who?> = [none, none, none],
-  minimums: List<Int> = [1, 0],
-  ends_touch: Bool = false,
-  proposals: List<Proposal> = [],
+// The model, and what the test needs to make the same calls on the server.
+type Twin { model: Model = Model {}, clients: List<TestClient>, ids: List<Text> = [] }
+
+fn expect_answer(reply: Reply, expected: Str) {
+  answer = if reply.status() < 400 { "{reply.status()}" } else { refusal(reply) }
+  expect answer == expected
 }
 
-fn has_clash(wall: [Climb?], ends_touch: Bool) -> Bool {
-  [(0, 1), (1, 2), (0, 2)].any(((left, right)) => {
-    (right - left == 1 or ends_touch)
-      and wall[left] is not none
-      and wall[left]?.hue == wall[right]?.hue
-  })
-}
-
-fn Model.is_planned(self, spot: Spot) -> Bool {
-  @proposals.any(proposal => proposal.is_open and proposal.plan.has(spot))
-}
-
-fn Model.claim_spot(edit self, who: Who, spot: Spot) -> Int {
-  if @holders[Int(spot)] is some(holder) and holder != who { return 409 }
-  @holders[Int(spot)] = who
-  204
-}
-
-fn Model.release(edit self, who: Who, spot: Spot) -> Int {
-  holder = @holders[Int(spot)] else return 404
-  if holder != who { return 403 }
-  if @is_planned(spot) { return 409 }
-  @holders[Int(spot)] = none
-  204
-}
-
-fn Model.approve(edit self, at: Int) -> Int {
-  proposal = copy @proposals[at]
-  var wall = copy @wall
-  for spot, climb in proposal.plan { wall[Int(spot)] = climb }
-  if not proposal.is_open or has_clash(wall, @ends_touch) { return 409 }
-  for level in Level.all {
-    had = @wall.count(climb => climb?.level == level)
-    has = wall.count(climb => climb?.level == level)
-    if has < had and has < @minimums[Int(level)] { return 409 }
-  }
-
-  @wall = wall
-  for spot, _ in proposal.plan { @holders[Int(spot)] = none }
-  @proposals[at].is_open = false
-  204
-}
-
-fn words_for(climb: Climb?) -> Text {
-  shown = climb else return ""
-  "{shown.hue.name} V{2 + Int(shown.level)}"
-}
-
-fn propose_in_both(
-  edit model: Model,
-  setter: scenarios.TestClient,
-  who: Who,
-  plan: Map<Spot, Climb?>,
-) {
-  for spot, _ in plan {
-    expect claim_as(setter, spot.name).status() == model.claim_spot(who, spot)
-  }
-
-  changes = plan.map((spot, climb) => (Text(spot.name), words_for(climb)))
-  reply = setter.post("/resets", plan_of(changes.map(((line, route)) => (line[..], route[..]))))
-  is_allowed = plan.all((spot, _) => model.holders[Int(spot)] == who and not model.is_planned(spot))
-  expect reply.status() == if is_allowed { 201 } else { 409 }
-  if is_allowed {
-    model.proposals.insert(0, Proposal { id: reply.text_at("id"), who, plan })
-  }
-}
-
-fn take_step(edit model: Model, setters: [scenarios.TestClient], step: Step) {
+fn Twin.take_step(edit self, step: Step) {
   match step {
-    :claim_spot(who, spot) => {
-      expect claim_as(setters[Int(who)], spot.name).status() == model.claim_spot(who, spot)
-    }
-    :release(who, spot) => {
-      expect setters[Int(who)].delete("/lines/{spot.name}/claim").status()
-        == model.release(who, spot)
-    }
-    :propose(who, first, first_climb, second, second_climb) => {
-      plan = Map.of_pairs([(first, first_climb), (second, second_climb)])
-      propose_in_both(edit model, setters[Int(who)], who, plan)
-    }
-    :approve(choice) => if not model.proposals.is_empty() {
-      at = choice % model.proposals.size
-      expect ask_approval(model.proposals[at].id).status() == model.approve(at)
-    }
-    :reject(choice) => if not model.proposals.is_empty() {
-      edit proposal = model.proposals[choice % model.proposals.size]
-      expect head().post("/resets/{proposal.id}/reject", "").status()
-        == if proposal.is_open { 204 } else { 409 }
-      proposal.is_open = false
+    :add_line(spot) => expect_answer(head().post("/lines", named(spot.name)), @model.add_line(spot))
+    :remove_line(spot) => expect_answer(head().delete("/lines/{spot}"), @model.remove_line(spot))
+    :link(left, right) => expect_answer(join(left.name, right.name), @model.link(left, right))
+    :unlink(left, right) => {
+      expect_answer(head().delete("/lines/{left}/neighbors/{right}"), @model.unlink(left, right))
     }
     :set_minimum(level, minimum) => {
-      expect put_minimum(level.name, minimum).status() == 200
-      model.minimums[Int(level)] = minimum
+      expect_answer(put_minimum(level.name, minimum), @model.set_minimum(level, minimum))
     }
-    :link_ends => {
-      model.ends_touch = not has_clash(model.wall, true)
-      expect join("a", "c").status() == if model.ends_touch { 204 } else { 409 }
+    :claim_spot(who, spot) => {
+      expect_answer(claim_as(@clients[Int(who)], spot.name), @model.claim_spot(who, spot))
     }
-    :unlink_ends => {
-      expect head().delete("/lines/c/neighbors/a").status() == 204
-      model.ends_touch = false
+    :release(who, spot) => {
+      expect_answer(@clients[Int(who)].delete("/lines/{spot}/claim"), @model.release(who, spot))
+    }
+    :propose(who, first, first_climb, second, second_climb) => {
+      @claim_and_propose(who, Map.of_pairs([(first, first_climb), (second, second_climb)]))
+    }
+    :approve(back) => if @pick(back) is some(at) {
+      expect_answer(ask_approval(@ids[at]), @model.approve(at))
+    }
+    :reject(back) => if @pick(back) is some(at) {
+      expect_answer(head().post("/resets/{@ids[at]}/reject", ""), @model.reject(at))
     }
     :crash => {
       kill()
@@ -154,21 +68,70 @@ fn take_step(edit model: Model, setters: [scenarios.TestClient], step: Step) {
   }
 }
 
+fn Twin.pick(self, back: Few) -> Int? {
+  if @ids.is_empty() { none } else { @ids.size - 1 - back % @ids.size }
+}
+
+fn Twin.claim_and_propose(edit self, who: Who, changes: Changes) {
+  for spot, _ in changes { @take_step(:claim_spot(who, spot)) }
+  words = changes.map((spot, climb) => (Text(spot.name), words_for(climb)))
+  body = plan_of(words.map(((line, route)) => (line[..], route[..])))
+  reply = @clients[Int(who)].post("/resets", body)
+  expect_answer(reply, @model.propose(who, changes))
+  if reply.status() == 201 { @ids.push(reply.text_at("id")) }
+}
+
+fn words_for(climb: Climb?) -> Text {
+  shown = climb else return ""
+  "{shown.hue} V{shown.grade()}"
+}
+
+data ShownRoute is Json { color: Text, grade: Int }
+data ShownLine is Json { name: Text, neighbors: List<Text>, route: ShownRoute?, claimed_by: Text? }
+data ShownBand is Json { name: Text, minimum: Int, routes: Int }
+
+fn route_for(climb: Climb?) -> ShownRoute? {
+  climb.map(up => ShownRoute { color: up.hue.name, grade: up.grade() })
+}
+
+fn expect_same_wall(gym: Model) {
+  lines = Spot.all.filter(spot => gym.spots.has(spot)).map(spot => ShownLine {
+    name: spot.name,
+    neighbors: Spot.all.filter(other => gym.links.has((spot, other))).map(other => "{other}"),
+    route: route_for(gym.wall.get(spot)),
+    claimed_by: gym.holders.get(spot).map(who => "{who}"),
+  })
+
+  expect json.decode<List<ShownLine>>(head().get("/lines").json_at("lines")) == lines
+
+  bands = Level.all.map(level => {
+    ShownBand { name: level.name, minimum: gym.minimum(level), routes: count_in(gym.wall, level) }
+  })
+
+  expect json.decode<List<ShownBand>>(head().get("/bands").json_at("bands")) == bands
+}
+
+// A run starts with a row of lines, and routes on two of them.
+fn opening_steps() -> List<Step> {
+  first = Climb { hue: :red, level: :beginner, is_hard: true }
+  second = Climb { hue: :blue, level: :intermediate }
+  Spot.all.map(spot => Step.add_line(spot)) + [
+    :link(:a, :b),
+    :link(:b, :c),
+    :link(:c, :d),
+    :propose(:ann, :a, first, :c, second),
+    :approve(0),
+    :set_minimum(:beginner, 1),
+  ]
+}
+
 test "the server agrees with a plain model of the gym" (steps: Steps) with scenarios {
   set_time_limit(5m)
   with_server(() => {
-    setters = [hire("ann"), hire("bo")]
-    add_row(["a", "b", "c"])
-    reset_wall(head(), [("a", "red V2"), ("c", "blue V3")])
-    _ = put_minimum("beginner", 1)
-    var model = Model {}
-
-    for step in steps {
-      take_step(edit model, setters, step)
-      expect routes_shown() == model.wall.map(climb => words_for(climb))
-      for spot in Spot.all {
-        expect holder_of(spot.name) == (model.holders[Int(spot)]?.name else "")
-      }
+    var twin = Twin { clients: [hire("ann"), hire("bo")] }
+    for step in opening_steps() + steps {
+      twin.take_step(step)
+      expect_same_wall(twin.model)
     }
   })
 }
