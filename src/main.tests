@@ -1,7 +1,7 @@
 // The whole server, against the plain model in model.tests and under faults.
 import json { Json }
 import tasks
-import server/scenarios { kill, Reply, start, TestClient }
+import server/scenarios { anonymous, as_user, kill, Reply, start, TestClient }
 import ./gym {
   add_row, ask_approval, claim_as, head, hire, holder_of, join, named, plan_of, propose_as,
   put_minimum, refusal, reset_wall, routes_shown, status_of, with_server,
@@ -12,6 +12,8 @@ type Few = Int where 0 <= it <= 3
 
 // A `Few` that picks a reset counts back from the latest.
 type Step =
+  | add_setter(Who)
+  | remove_setter(Who, is_added_again: Bool)
   | add_line(Spot)
   | remove_line(Spot)
   | link(Spot, Spot)
@@ -22,13 +24,19 @@ type Step =
   | propose(Who, Spot, Climb?, Spot, Climb?)
   | approve(Few)
   | reject(Few)
+  | withdraw(Who, Few)
   | crash
 
 // A start costs more than a step, and a short run seldom gets as far as a refused approval.
 type Steps = [Step; 200]
 
-// The model, and what the test needs to make the same calls on the server.
-type Twin { model: Model = Model {}, clients: List<TestClient>, ids: List<Text> = [] }
+// The model, and what the test needs to make the same calls on the server. A setter who is removed
+// goes on calling with their old token.
+type Twin {
+  model: Model = Model {},
+  clients: List<TestClient> = [anonymous(), anonymous(), head()],
+  ids: List<Text> = [],
+}
 
 fn expect_answer(reply: Reply, expected: Str) {
   answer = if reply.status() < 400 { "{reply.status()}" } else { refusal(reply) }
@@ -37,6 +45,15 @@ fn expect_answer(reply: Reply, expected: Str) {
 
 fn Twin.take_step(edit self, step: Step) {
   match step {
+    :add_setter(who) => {
+      reply = head().post("/setters", named(who.name))
+      expect_answer(reply, @model.add_setter(who))
+      if reply.status() == 201 { @clients[Int(who)] = as_user(who.name).with_login(reply) }
+    }
+    :remove_setter(who, is_added_again) => {
+      expect_answer(head().delete("/setters/{who}"), @model.remove_setter(who))
+      if is_added_again { @take_step(:add_setter(who)) }
+    }
     :add_line(spot) => expect_answer(head().post("/lines", named(spot.name)), @model.add_line(spot))
     :remove_line(spot) => expect_answer(head().delete("/lines/{spot}"), @model.remove_line(spot))
     :link(left, right) => expect_answer(join(left.name, right.name), @model.link(left, right))
@@ -60,6 +77,10 @@ fn Twin.take_step(edit self, step: Step) {
     }
     :reject(back) => if @pick(back) is some(at) {
       expect_answer(head().post("/resets/{@ids[at]}/reject", ""), @model.reject(at))
+    }
+    :withdraw(who, back) => if @pick(back) is some(at) {
+      reply = @clients[Int(who)].post("/resets/{@ids[at]}/withdraw", "")
+      expect_answer(reply, @model.withdraw(who, at))
     }
     :crash => {
       kill()
@@ -111,11 +132,32 @@ fn expect_same_wall(gym: Model) {
   expect json.decode<List<ShownBand>>(head().get("/bands").json_at("bands")) == bands
 }
 
-// A run starts with a row of lines, and routes on two of them.
+fn expect_same_setters(gym: Model) {
+  names = Who.all.filter(who => gym.hired.has(who)).map(who => "{who}")
+  expect json.decode<List<Text>>(head().get("/setters").json_at("setters")) == names
+}
+
+data ListedReset is Json { id: Text, setter: Text }
+
+fn Twin.expect_same_list(self, status: Str) {
+  var listed = List<ListedReset>()
+  for at, proposal in @model.proposals {
+    if proposal.status == status {
+      listed.push(ListedReset { id: @ids[at], setter: "{proposal.who}" })
+    }
+  }
+
+  reply = head().get("/resets?status={status}&limit=200")
+  expect json.decode<List<ListedReset>>(reply.json_at("resets")) == listed
+}
+
+// A run starts with two setters, a row of lines, and routes on two of them.
 fn opening_steps() -> List<Step> {
   first = Climb { hue: :red, level: :beginner, is_hard: true }
   second = Climb { hue: :blue, level: :intermediate }
   Spot.all.map(spot => Step.add_line(spot)) + [
+    :add_setter(:ann),
+    :add_setter(:bo),
     :link(:a, :b),
     :link(:b, :c),
     :link(:c, :d),
@@ -128,11 +170,15 @@ fn opening_steps() -> List<Step> {
 test "the server agrees with a plain model of the gym" (steps: Steps) with scenarios {
   set_time_limit(5m)
   with_server(() => {
-    var twin = Twin { clients: [hire("ann"), hire("bo")] }
+    var twin = Twin {}
     for step in opening_steps() + steps {
       twin.take_step(step)
       expect_same_wall(twin.model)
+      expect_same_setters(twin.model)
+      twin.expect_same_list("pending")
     }
+
+    for status in ["approved", "rejected", "withdrawn"] { twin.expect_same_list(status) }
   })
 }
 

@@ -4,7 +4,7 @@
 // Each action returns what the server should answer, as in "204" or "409 same_color".
 
 // The gym is tiny, so that random steps often meet.
-pub type Who = ann | bo
+pub type Who = ann | bo | head
 pub type Spot = a | b | c | d
 pub type Hue = red | blue
 
@@ -26,12 +26,34 @@ pub type Changes = Map<Spot, Climb?>
 pub data Proposal { who: Who, changes: Changes, status: Text = "pending" }
 
 pub data Model {
+  hired: Set<Who> = Set(),
   spots: Set<Spot> = Set(),
   links: Set<(Spot, Spot)> = Set(),  // Each is here both ways round.
   wall: Map<Spot, Climb> = Map(),
   holders: Map<Spot, Who> = Map(),
   minimums: Map<Level, Int> = Map(),
   proposals: List<Proposal> = [],
+}
+
+// ## Setters
+
+pub fn Model.is_setter(self, who: Who) -> Bool { who == :head or @hired.has(who) }
+
+pub fn Model.add_setter(edit self, who: Who) -> Text {
+  if @is_setter(who) { return "409 name_taken" }
+  @hired.add(who)
+  "201"
+}
+
+pub fn Model.remove_setter(edit self, who: Who) -> Text {
+  if not @hired.has(who) { return "404 not_found" }
+  @hired.retain(other => other != who)
+  @holders.retain((_, holder) => holder != who)
+  for edit proposal in @proposals {
+    if proposal.who == who and proposal.status == "pending" { proposal.status = "withdrawn" }
+  }
+
+  "204"
 }
 
 // ## The layout
@@ -84,6 +106,7 @@ pub fn count_in(wall: Map<Spot, Climb>, level: Level) -> Int {
 // ## Claims
 
 pub fn Model.claim_spot(edit self, who: Who, spot: Spot) -> Text {
+  if not @is_setter(who) { return "401 bad_key" }
   if not @spots.has(spot) { return "404 not_found" }
   if @holders.get(spot) is some(holder) and holder != who { return "409 already_claimed" }
   @holders[spot] = who
@@ -91,8 +114,9 @@ pub fn Model.claim_spot(edit self, who: Who, spot: Spot) -> Text {
 }
 
 pub fn Model.release(edit self, who: Who, spot: Spot) -> Text {
+  if not @is_setter(who) { return "401 bad_key" }
   holder = @holders.get(spot) else return "404 not_found"
-  if holder != who { return "403 not_yours" }
+  if holder != who and who != :head { return "403 not_yours" }
   if @is_planned(spot) { return "409 in_pending_reset" }
   @holders.retain((held, _) => held != spot)
   "204"
@@ -105,6 +129,7 @@ fn Model.is_planned(self, spot: Spot) -> Bool {
 // ## Resets
 
 pub fn Model.propose(edit self, who: Who, changes: Changes) -> Text {
+  if not @is_setter(who) { return "401 bad_key" }
   for spot, _ in changes {
     if @holders.get(spot) != who { return "409 not_claimed" }
     if @is_planned(spot) { return "409 in_pending_reset" }
@@ -114,9 +139,17 @@ pub fn Model.propose(edit self, who: Who, changes: Changes) -> Text {
   "201"
 }
 
-pub fn Model.reject(edit self, at: Int) -> Text {
+pub fn Model.withdraw(edit self, who: Who, at: Int) -> Text {
+  if not @is_setter(who) { return "401 bad_key" }
+  if @proposals[at].who != who { return "403 not_yours" }
+  @set_aside(at, "withdrawn")
+}
+
+pub fn Model.reject(edit self, at: Int) -> Text { @set_aside(at, "rejected") }
+
+fn Model.set_aside(edit self, at: Int, status: Str) -> Text {
   if @proposals[at].status != "pending" { return "409 not_pending" }
-  @proposals[at].status = "rejected"
+  @proposals[at].status = status
   "204"
 }
 
