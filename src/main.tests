@@ -6,7 +6,7 @@ import ./gym {
   add_row, ask_approval, claim_as, head, hire, holder_of, join, named, plan_of, propose_as,
   put_minimum, refusal, reset_wall, routes_shown, status_of, with_server,
 }
-import ./model { Changes, Climb, count_in, Level, Model, Spot, Who }
+import ./model { Changes, Climb, count_in, Level, Model, Obstacle, Spot, Who }
 
 type Few = Int where 0 <= it <= 3
 
@@ -139,10 +139,25 @@ fn expect_same_setters(gym: Model) {
 
 data ListedReset is Json { id: Text, setter: Text }
 
-fn Twin.expect_same_list(self, status: Str) {
+data ShownReset is Json { status: Text, lines: Map<Text, ShownRoute?>, obstacle: Obstacle? }
+
+fn Twin.expect_same_reset(self, at: Int) {
+  proposal = @model.proposals[at]
+  shown = json.decode<ShownReset>(head().get("/resets/{@ids[at]}").body)
+  expect shown.status == proposal.status
+  expect shown.lines
+    == Map.of_pairs(proposal.changes.map((spot, climb) => ("{spot}", route_for(climb))))
+
+  obstacles = if proposal.status == "pending" { @model.obstacles(proposal.changes) } else { [] }
+  expect shown.obstacle?.error == obstacles.first()?.error
+  if shown.obstacle is some(obstacle) { expect obstacles.has(obstacle) }
+}
+
+fn Twin.expect_same_resets(self, status: Str) {
   var listed = List<ListedReset>()
   for at, proposal in @model.proposals {
     if proposal.status == status {
+      @expect_same_reset(at)
       listed.push(ListedReset { id: @ids[at], setter: "{proposal.who}" })
     }
   }
@@ -175,10 +190,10 @@ test "the server agrees with a plain model of the gym" (steps: Steps) with scena
       twin.take_step(step)
       expect_same_wall(twin.model)
       expect_same_setters(twin.model)
-      twin.expect_same_list("pending")
+      twin.expect_same_resets("pending")
     }
 
-    for status in ["approved", "rejected", "withdrawn"] { twin.expect_same_list(status) }
+    for status in ["approved", "rejected", "withdrawn"] { twin.expect_same_resets(status) }
   })
 }
 

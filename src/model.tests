@@ -2,6 +2,7 @@
 // README.md and NOTES.md, with none of the server's code.
 //
 // Each action returns what the server should answer, as in "204" or "409 same_color".
+import json { Json }
 
 // The gym is tiny, so that random steps often meet.
 pub type Who = ann | bo | head
@@ -156,17 +157,35 @@ fn Model.set_aside(edit self, at: Int, status: Str) -> Text {
 pub fn Model.approve(edit self, at: Int) -> Text {
   if @proposals[at].status != "pending" { return "409 not_pending" }
   changes = copy @proposals[at].changes
-  wall = @wall_after(changes)
-  if @links.any(((left, right)) => is_clash(wall, left, right)) { return "409 same_color" }
-  for level in Level.all {
-    (had, has) = (count_in(@wall, level), count_in(wall, level))
-    if has < had and has < @minimum(level) { return "409 below_minimum" }
-  }
-
-  @wall = wall
+  if @obstacles(changes).first() is some(obstacle) { return "409 {obstacle.error}" }
+  @wall = @wall_after(changes)
   @holders.retain((spot, _) => not changes.has(spot))
   @proposals[at].status = "approved"
   "204"
+}
+
+pub data Obstacle is Json { error: Text, message: Text }
+
+// Everything that stops these changes from going up now. The server names just one.
+pub fn Model.obstacles(self, changes: Changes) -> List<Obstacle> {
+  wall = @wall_after(changes)
+  var found = List<Obstacle>()
+  for (left, right) in @links {
+    if is_clash(wall, left, right) {
+      message = "{left} and {right} would be neighbors with the same color"
+      found.push(Obstacle { error: "same_color", message })
+    }
+  }
+
+  for level in Level.all {
+    (had, has) = (count_in(@wall, level), count_in(wall, level))
+    if has < had and has < @minimum(level) {
+      message = "{level} routes would drop to {has}, and the minimum is {@minimum(level)}"
+      found.push(Obstacle { error: "below_minimum", message })
+    }
+  }
+
+  found
 }
 
 fn Model.wall_after(self, changes: Changes) -> Map<Spot, Climb> {
