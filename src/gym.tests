@@ -3,15 +3,17 @@ import json
 import server/scenarios { Reply, TestClient, as_user }
 import ./main
 
-const head_token = "the-head-setters-token"
+pub const head_token = "the-head-setters-token"
 
 pub fn with_server(scene: fn()) {
   scenarios.run(main.main, settings: ["HEAD_TOKEN={head_token}"], scene)
 }
 
-pub fn head() -> TestClient {
-  as_user("head").with_header("authorization", "Bearer {head_token}")
+pub fn bearer_of(token: Str) -> TestClient {
+  as_user("head").with_header("authorization", "Bearer {token}")
 }
+
+pub fn head() -> TestClient { bearer_of(head_token) }
 
 pub fn named(name: Str) -> Text { json.object().put("name", name).finish() }
 
