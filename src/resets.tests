@@ -57,6 +57,19 @@ test "a plan has lines, each named once, with known colors and grades" with scen
   })
 }
 
+test "a body may have 1 MiB, and no more" with scenarios {
+  with_server(() => {
+    ann = hire("ann")
+    add_row(["a"])
+    _ = claim_as(ann, "a")
+    body = plan_of([("a", "red V1")])
+    largest = body + " ".repeat(1_048_576 - body.size)
+    expect ann.post("/resets", largest + " ").status() == 413
+    expect ann.get("/resets").int_at("resets.size") == 0
+    expect ann.post("/resets", largest).status() == 201
+  })
+}
+
 test "a setter withdraws only their own reset, and keeps its lines for another" with scenarios {
   with_server(() => {
     ann = hire("ann")

@@ -1,5 +1,5 @@
 // Runs the built server on the largest gym that it allows: 2,000 lines with the longest names, 32
-// neighbors each, and resets of the whole wall.
+// neighbors each, and resets of the whole wall. It also sends the largest body.
 import error
 import exec
 import json { Json }
@@ -9,6 +9,7 @@ import web
 
 const line_count = 2_000
 const neighbors_each_side = 16
+const max_body = 1_048_576
 const head_token: Literal = "a-token-for-this-script-only"
 
 data Named is Json { name: Text }
@@ -50,10 +51,23 @@ fn send(client: web.Client, method: Literal, path: Url) {
 }
 
 // Returns the reply's status.
-fn add_line(head: web.Client, name: Str) -> Int {
-  request = web.Request { method: "POST", body: :json(json.encode(Named { name })) }
-  :response(reply) = head.send("/lines", request) else panic("the server didn't answer")
+fn post(client: web.Client, path: Url, body: Str) -> Int {
+  request = web.Request { method: "POST", body: :json(body) }
+  :response(reply) = client.send(path, request) else panic("the server didn't answer")
   reply.status
+}
+
+fn add_line(head: web.Client, name: Str) -> Int {
+  post(head, "/lines", json.encode(Named { name }))
+}
+
+// A plan with as many lines as fit in a body is read in time, and refused for what it says.
+fn send_largest_body(setter: web.Client) {
+  entries = List.filled_by(91_000, line => "\"{line.to_radix(36)}\":null")
+  plan = "\{\"lines\":\{{entries.join(",")}}}"
+  body = plan + " ".repeat(max_body - plan.size)
+  if post(setter, "/resets", body) != 409 { panic("the largest body wasn't read") }
+  if post(setter, "/resets", body + " ") != 413 { panic("too large a body was read") }
 }
 
 fn lay_out_wall(head: web.Client) {
@@ -84,6 +98,7 @@ fn main() {
   ann = web.Client { site: web.site(url), auth: web.bearer_from_secret(token, url) }
 
   lay_out_wall(head)
+  send_largest_body(ann)
 
   // The second reset swaps every color, which only works all at once.
   for colors in [["purple", "yellow"], ["yellow", "purple"]] {
