@@ -15,6 +15,9 @@ pub fn add_routes(edit router: http.Router<Text>) {
 
 fn put_claim(caller: SignedIn<Text>, request: Request, name: Name) -> Response {
   database.write(request, caller, (state, tx) => {
+    claim succeeds == (state.is_setter(tx.user_id) and can_claim(old state, tx.user_id, name))
+    claim if succeeds { state.claims.row(name)?.setter == tx.user_id }
+
     access.require_setter(state, tx)
     claim_line(edit state, tx.user_id, name)
     http.empty(204)
@@ -23,16 +26,22 @@ fn put_claim(caller: SignedIn<Text>, request: Request, name: Name) -> Response {
 
 fn delete_claim(caller: SignedIn<Text>, request: Request, name: Name) -> Response {
   database.write(request, caller, (state, tx) => {
+    claim if (old state).is_valid() { succeeds == can_release(old state, tx, name) }
+    claim if succeeds { state.claims.row(name) is none }
+
     release(edit state, tx, name)
     http.empty(204)
   })
 }
 
+spec fn can_claim(state: State, setter: Str, name: Str) -> Bool {
+  state.lines.row(name) is not none
+    and (state.claims.row(name) is none or state.claims.row(name)?.setter == setter)
+}
+
 fn claim_line(edit state: State, setter: Str, name: Str) {
   // The rules would hold if every claim were refused, so this says when one is granted.
-  claim succeeds
-    == (state.lines.row(name) is not none
-      and ((old state).claims.row(name) is none or (old state).claims.row(name)?.setter == setter))
+  claim succeeds == can_claim(old state, setter, name)
   claim if succeeds { state.claims.row(name)?.setter == setter }
 
   _ = lines.find(state, name)
@@ -44,15 +53,14 @@ fn claim_line(edit state: State, setter: Str, name: Str) {
   state.claims.insert(name, Claim { setter })
 }
 
-fn release(edit state: State, tx: Tx, name: Str) {
-  claim if (old state).is_valid() {
-    succeeds
-      == ((old state).claims.row(name) is some(taken)
-        and (taken.setter == tx.user_id or tx.role == head_role)
-        and not planning.is_planned(old state, name))
-  }
+spec fn can_release(state: State, tx: Tx, name: Str) -> Bool {
+  state.claims.row(name) is some(held)
+    and (held.setter == tx.user_id or tx.role == head_role)
+    and not planning.is_planned(state, name)
+}
 
-  claim if succeeds { state.claims.row(name) is none }
+fn release(edit state: State, tx: Tx, name: Str) {
+  claim if (old state).is_valid() { succeeds == can_release(old state, tx, name) }
 
   held = state.claims.get(name) else fail error.not_found("there's no such claim")
   if held.setter != tx.user_id and tx.role != head_role {

@@ -68,15 +68,29 @@ type NewPlan = Plan
 
 data NewReset is Json { lines: NewPlan }
 
+spec fn is_proposal(state: State, id: Str, setter: Str, plan: Plan) -> Bool {
+  state.resets.row(id) is some(reset)
+    and reset.status == :pending
+    and reset.setter == setter
+    and identical(reset.plan, plan)
+}
+
 fn propose(caller: SignedIn<Text>, request: Request, new: NewReset) -> Response {
   database.write(request, caller, (state, tx) => {
     claim if (old state).is_valid() {
       succeeds == planning.can_propose(old state, tx.user_id, new.lines)
     }
 
+    claim if succeeds {
+      any saved: Text {
+        (old state).resets.row(saved) is none and is_proposal(state, saved, tx.user_id, new.lines)
+      }
+    }
+
     id = tx.new_id()
     reset = Reset { setter: tx.user_id, plan: new.lines, proposed_at: tx.now }
     planning.propose(edit state, id, reset)
+    prove (old state).resets.row(id) is none and is_proposal(state, id, tx.user_id, new.lines)
     Created(view(state, id)).respond()
   })
 }
@@ -115,6 +129,8 @@ fn approve(caller: Staff<Text>, request: Request, id: Str) -> Response {
     claim if (old state).is_valid() {
       succeeds == (tx.role == head_role and planning.can_approve(old state, id))
     }
+
+    claim if succeeds { state.resets.row(id)?.status == :approved }
 
     access.require_head(tx)
     planning.approve(edit state, id)
