@@ -65,15 +65,34 @@ These are proved for every request, starting from a new gym, and are also checke
 - A route goes up or comes down only when a reset of its line is approved. Each line of that reset then has what was proposed for it.
 - A reset changes only lines that its setter has claimed. It's decided at most once, and can't be edited.
 - A line has at most one claim. Setters claim only for themselves, and only the holder or the head setter can release a claim.
+- Every claim and every pending reset belongs to a setter who still exists, and no other setter has the head setter's name.
 - Only a caller who is signed in as the head setter approves or rejects a reset, chooses a minimum, changes the layout, or adds or removes a setter.
 
-Refusing everything would keep all of those, so two more things are proved of the functions that decide. `put_up` refuses a plan only if neighbors would share a color or a band would drop, and `claim_line` grants any line that exists and that nobody else holds.
+Refusing everything would keep all of those. So these are proved too, of the change that each route makes:
 
-The proofs take the store library's word for how rows are kept and counted.
+- The head setter's approval goes through exactly when the reset is pending and sound. Sound means that, with the whole plan up, no neighbors would share a color, and no band would have both lost routes and be under its minimum (src/soundness.stet).
+- A proposal is accepted exactly when its setter holds every line of the plan and none of them is in a pending reset. It's saved as a new pending reset, with that plan.
+- A setter's claim is granted exactly when the line exists and nobody else holds it. Its holder or the head setter can release it exactly when the line is in no pending reset.
+- A pending reset can always be withdrawn by its setter, or rejected by the head setter.
+- The head setter can choose any minimum. It's then the one in force, and the other bands keep theirs.
+- If linking two lines, parting them or removing a line succeeds, it adds or removes just the links that it should.
+
+And these are proved of functions that the routes call:
+
+- `planning.approve` releases the reset's lines and no others, and `planning.set_aside`, which rejects or withdraws, leaves every line with its holder.
+- `claims.release_all`, for a setter who is being removed, ends their claims and pending resets, and nobody else's.
+- `wall.obstacle_to` finds an obstacle exactly when a plan isn't sound.
+
+### Where the proofs stop
+
+- A proof begins once the caller is signed in and the request is read, and ends before the change is saved and the reply is sent. So a change that's proved to go through can still fail on a full disk, a time limit or a panic.
+- They start from a new gym. Nothing checks the rows that an earlier version saved.
+- They take the store library's word for how rows are kept and counted.
 
 ## What's only tested
 
-- Sign-in: which token is whose, and that a removed setter's token stops working and their claims are released.
-- That a request is read, passed to those functions and answered correctly, including that the minimum in force is the one that was sent. Generated runs compare the server with a plain model of the gym.
+- Sign-in: which token is whose, and that a token stops working when its setter is removed, even in a request that has begun, or when the server restarts with a new `HEAD_TOKEN`. The server doesn't start with a missing or short one.
+- That tokens are never saved or logged, and that no reply to anyone else depends on a setter's token.
+- That a request is read and answered correctly, including each refusal's code and which obstacle is named, and that valid requests to add or remove a setter or to change the layout are accepted. Generated runs make every kind of change on both the server and a plain model of a four-line gym, and compare what they show after each.
 - That requests made at the same time take effect one after another, and that a crash or a disk fault leaves a reset all up or all down.
-- The limits on size. test/largest.stet resets a wall of 2,000 lines on the built server.
+- The limits on size. test/largest.stet resets a wall of 2,000 lines on the built server, and sends it bodies of 1 MiB and of one byte more.
