@@ -45,13 +45,19 @@ test "a removed setter's token stays dead, even if the name is used again" with 
   })
 }
 
-test "a new setter isn't sent the stored replies of an old one with their name" with scenarios {
+test "a new setter may use the idempotency keys of an old one with their name" with scenarios {
   with_server(() => {
-    add_row(["a"])
+    line = each("a", "b")  // The old setter's request, or a different one.
+    add_row(["a", "b"])
     expect claim_as(hire("ann").with_header("idempotency-key", "k"), "a").status() == 204
-    _ = head().delete("/setters/ann")
-    repeat = claim_as(hire("ann").with_header("idempotency-key", "k"), "a")
-    expect refusal(repeat) == "409 already_done" and holder_of("a") == ""
+    expect head().delete("/setters/ann").status() == 204
+
+    retrier = hire("ann").with_header("idempotency-key", "k")
+    expect claim_as(retrier, line).status() == 204 and holder_of(line) == "ann"
+
+    // The key is now the new setter's, so their own repeat isn't done again.
+    expect head().delete("/lines/{line}/claim").status() == 204
+    expect claim_as(retrier, line).status() == 204 and holder_of(line) == ""
   })
 }
 
