@@ -22,5 +22,6 @@
 - Two lines can't be made neighbors while their routes share a color. Removing a line doesn't make its neighbors into neighbors of each other.
 - Claiming a line that you hold, linking lines that are neighbors, and parting lines that aren't, all succeed and change nothing.
 - A lost token is replaced by removing the setter and adding them again, which releases their claims. The head setter's is replaced by restarting with a new `HEAD_TOKEN`.
+- A setter who is added under a removed setter's name starts with no idempotency keys, so a write that they repeat from before is done afresh.
 - Decided resets are kept for good, under their setter's name. Setters are trusted staff, and have no quota on claims or resets.
 - A gym has at most 2,000 lines, a line at most 32 neighbors, and a request's body at most 1 MiB.

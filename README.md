@@ -54,7 +54,7 @@ A reset gives each of its lines a new route, or `null` to leave it bare. Either 
 - **Grades** are 0 to 17, for V0 to V17. The bands are `beginner` (0-2), `intermediate` (3-5), `advanced` (6-8) and `expert` (9-17).
 - **Colors** are red, orange, yellow, green, teal, blue, purple, pink, brown, black, gray and white.
 - **A refusal** has a code and a message, as in `{"error": "same_color", "message": "cave-1 and cave-2 would be neighbors with the same color"}`. The codes for 409 are `same_color`, `below_minimum`, `already_claimed`, `not_claimed`, `in_pending_reset`, `not_pending`, `line_in_use`, `name_taken`, `too_many_lines` and `too_many_neighbors`.
-- **To retry a write safely,** send an `Idempotency-Key` header.
+- **To retry a write safely,** send an `Idempotency-Key` header. A key lasts a day, and a setter may use 100,000 in that time. A repeat gets the first reply, except that a repeat of `POST /setters` gets 409 `already_done`, since a token is shown only once. A different request under a used key gets 409 `key_reused`.
 
 ## What's proved
 

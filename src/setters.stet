@@ -24,6 +24,7 @@ fn list(_: SignedIn<Text>, request: Request) -> SetterList {
 
 // Only the token's hash is saved, so this is the one time that it's shown.
 fn add(caller: Staff<Text>, request: Request, new: NamedSetter) -> Response {
+  free_idempotency_keys(caller, new.name)
   token = auth.new_token()
   database.write(request, caller, (state, tx) => {
     access.require_head(tx)
@@ -31,18 +32,30 @@ fn add(caller: Staff<Text>, request: Request, new: NamedSetter) -> Response {
       fail error.conflict("a setter already has that name", code: "name_taken")
     }
 
+    // The name's last holder may have been removed since `free_idempotency_keys` looked.
+    while tx.remove_idempotency_keys(new.name) {}
+
     state.setters.insert(new.name, Setter { token_hash: codec.hex(token.hash) })
     Created(new).respond().with_token("token", token)
   })
+}
+
+// Keys go by name, so a new setter would inherit those of a removed one. There can be too many to
+// remove in one change.
+fn free_idempotency_keys(caller: Staff<Text>, name: Str) {
+  loop {
+    found_any = database.change(caller, (state, tx) => {
+      not state.has_setter(name) and tx.remove_idempotency_keys(name)
+    })
+
+    if not found_any { return }
+  }
 }
 
 fn remove(caller: Staff<Text>, request: Request, name: Name) -> Response {
   database.write(request, caller, (state, tx) => {
     access.require_head(tx)
     dismiss(edit state, name)
-
-    // A later setter may get this name, and mustn't be sent this one's stored replies.
-    tx.withhold_stored_responses(name)
     http.empty(204)
   })
 }

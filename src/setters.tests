@@ -1,5 +1,7 @@
 import tasks
-import server/scenarios { anonymous, checkpoint, count_writes_containing, kill, start, wait }
+import server/scenarios {
+  anonymous, as_user, checkpoint, count_writes_containing, kill, start, wait,
+}
 import server/two_worlds
 import ./gym {
   add_row, bearer_of, claim_as, head, head_token, hire, holder_of, named, plan_of, propose_as,
@@ -58,6 +60,37 @@ test "a new setter may use the idempotency keys of an old one with their name" w
     // The key is now the new setter's, so their own repeat isn't done again.
     expect head().delete("/lines/{line}/claim").status() == 204
     expect claim_as(retrier, line).status() == 204 and holder_of(line) == ""
+  })
+}
+
+test "a name's idempotency keys are freed even if it's added as it's removed" with scenarios {
+  with_server(() => {
+    add_row(["a"])
+    expect claim_as(hire("ann").with_header("idempotency-key", "k"), "a").status() == 204
+    replies = simulate(only: [], () => tasks.map_index(2, i => {
+      if i == 0 { head().delete("/setters/ann") } else { head().post("/setters", named("ann")) }
+    }))
+
+    expect replies[0].status() == 204
+    ann = if replies[1].status() == 409 {
+      hire("ann")
+    } else {
+      as_user("ann").with_login(replies[1])
+    }
+
+    expect claim_as(ann.with_header("idempotency-key", "k"), "a").status() == 204
+    expect holder_of("a") == "ann"
+  })
+}
+
+test "asking for a name that's taken leaves its holder's idempotency keys" with scenarios {
+  with_server(() => {
+    add_row(["a"])
+    retrier = each(hire("ann"), head()).with_header("idempotency-key", "k")
+    expect claim_as(retrier, "a").status() == 204
+    expect head().delete("/lines/a/claim").status() == 204
+    expect refusal(head().post("/setters", named(retrier.name))) == "409 name_taken"
+    expect claim_as(retrier, "a").status() == 204 and holder_of("a") == ""
   })
 }
 

@@ -1,5 +1,6 @@
 // Runs the built server on the largest gym that it allows: 2,000 lines with the longest names, 32
-// neighbors each, and resets of the whole wall. It also sends the largest body.
+// neighbors each, and resets of the whole wall. It also sends the largest body, and reuses the name
+// of a setter who had the most idempotency keys.
 import error
 import exec
 import json { Json }
@@ -10,6 +11,7 @@ import web
 const line_count = 2_000
 const neighbors_each_side = 16
 const max_body = 1_048_576
+const max_idempotency_keys = 100_000
 const head_token: Literal = "a-token-for-this-script-only"
 
 data Named is Json { name: Text }
@@ -42,9 +44,11 @@ fn route_on(line: Int, colors: [Str]) -> Route {
   Route { color: colors[line % 2], grade: line % 18 }
 }
 
-fn for_each_line(act: fn(Int) fails error.Error) {
-  _ = tasks.map_index(50, first => for line in first..line_count by 50 { act(line) })
+fn in_parallel(count: Int, act: fn(Int) fails error.Error) {
+  _ = tasks.map_index(50, first => for number in first..count by 50 { act(number) })
 }
+
+fn for_each_line(act: fn(Int) fails error.Error) { in_parallel(line_count, act) }
 
 fn send(client: web.Client, method: Literal, path: Url) {
   _ = client.request(path, web.Request { method: "{method}" })
@@ -90,15 +94,40 @@ fn propose_all(setter: web.Client, colors: [Str]) -> Text {
   setter.post_json<Proposed>("/resets", json.encode(NewReset { lines })).id
 }
 
+fn send_with_key(client: web.Client, method: Literal, path: Url, key: Str) {
+  _ = client.request(path, web.Request { method: "{method}", headers: [("idempotency-key", key)] })
+}
+
+fn hire(head: web.Client, url: Url, name: Str) -> web.Client {
+  token = head.post_json<Hired>("/setters", json.encode(Named { name })).token
+  web.Client { site: web.site(url), auth: web.bearer_from_secret(token, url) }
+}
+
+// The second Bo's requests differ from the first's, so a key that was left would refuse one.
+fn reuse_busiest_name(head: web.Client, url: Url) {
+  old_bo = hire(head, url, "bo")
+  in_parallel(max_idempotency_keys, key => {
+    send_with_key(old_bo, "PUT", "/lines/{name_of(0)}/claim", "{key}")
+  })
+
+  send(head, "DELETE", "/setters/bo")
+  new_bo = hire(head, url, "bo")
+  for key in 0..max_idempotency_keys by 999 {
+    send_with_key(new_bo, "PUT", "/lines/{name_of(1)}/claim", "{key}")
+  }
+
+  send(head, "DELETE", "/setters/bo")
+}
+
 fn main() {
   url = settings.url("URL") else panic("URL isn't set")
   var server = start()
   head = web.Client { site: web.site(url), auth: web.bearer_from_secret("{head_token}", url) }
-  token = head.post_json<Hired>("/setters", json.encode(Named { name: "ann" })).token
-  ann = web.Client { site: web.site(url), auth: web.bearer_from_secret(token, url) }
+  ann = hire(head, url, "ann")
 
   lay_out_wall(head)
   send_largest_body(ann)
+  reuse_busiest_name(head, url)
 
   // The second reset swaps every color, which only works all at once.
   for colors in [["purple", "yellow"], ["yellow", "purple"]] {
