@@ -75,12 +75,14 @@ Refusing everything would keep all of those. So these are proved too, of the cha
 - A setter's claim is granted exactly when the line exists and nobody else holds it. Its holder or the head setter can release it exactly when the line is in no pending reset.
 - A pending reset can always be withdrawn by its setter, or rejected by the head setter.
 - The head setter can choose any minimum. It's then the one in force, and the other bands keep theirs.
+- A setter is added only under a name that's free. The head setter can remove any other setter, whose token is then no longer stored. Neither touches anyone else's token.
 - If linking two lines, parting them or removing a line succeeds, it adds or removes just the links that it should.
 
 And these are proved of functions that the routes call:
 
 - `planning.approve` releases the reset's lines and no others, and `planning.set_aside`, which rejects or withdraws, leaves every line with its holder.
 - `claims.release_all`, for a setter who is being removed, ends their claims and pending resets, and nobody else's.
+- `State.check_caller`, which the store runs before each change, lets a setter's token through exactly when it's still the one stored for their name.
 - `wall.obstacle_to` finds an obstacle exactly when a plan isn't sound.
 
 ### Where the proofs stop

@@ -8,6 +8,10 @@ import server/saved_state { Tx }
 pub State is saved_state.Stored {
   // A setter may be removed while their request is waiting for its turn.
   fn check_caller(self, user: saved_state.AppUser, _now: Moment) {
+    claim if user.key_hash is some(given) {
+      succeeds == (@setters.row(user.id)?.token_hash == given)
+    }
+
     hash = user.key_hash else return
     if @setters.get(user.id)?.token_hash != hash { fail error.new(401, code: "token_revoked") }
   }

@@ -7,7 +7,7 @@ import server/http { Created, Reply, Request, Response, SignedIn, Staff }
 import server/verbs { Verbs }
 import ./access
 import ./claims
-import ./state { database, head_name, Name, Setter, State }
+import ./state { database, head_name, head_role, Name, Setter, State }
 
 pub fn add_routes(edit router: http.Router<Text>) {
   router.read("GET /setters", list)
@@ -27,6 +27,13 @@ fn add(caller: Staff<Text>, request: Request, new: NamedSetter) -> Response {
   free_idempotency_keys(caller, new.name)
   token = auth.new_token()
   database.write(request, caller, (state, tx) => {
+    // Claims go by name, so a second token for a name in use would take over its setter's.
+    claim if succeeds {
+      not (old state).is_setter(new.name) and state.is_setter(new.name)
+    }
+
+    claim state.setters.differs_only_at((old state).setters, new.name)
+
     access.require_head(tx)
     if new.name == head_name or state.setters.has(new.name) {
       fail error.conflict("a setter already has that name", code: "name_taken")
@@ -54,6 +61,13 @@ fn free_idempotency_keys(caller: Staff<Text>, name: Str) {
 
 fn remove(caller: Staff<Text>, request: Request, name: Name) -> Response {
   database.write(request, caller, (state, tx) => {
+    claim if (old state).is_valid() {
+      succeeds == (tx.role == head_role and (old state).setters.row(name) is not none)
+    }
+
+    claim if succeeds { state.setters.row(name) is none }
+    claim state.setters.differs_only_at((old state).setters, name)
+
     access.require_head(tx)
     dismiss(edit state, name)
     http.empty(204)

@@ -9,6 +9,9 @@ import ./grades { Band, band_of, Grade }
 pub const setter_role = 0
 pub const head_role = 1
 
+// The rules know the head setter by role, so they'd all hold if every setter had that one.
+claim setter_role < head_role
+
 // The head setter has no row in `setters`, and goes by this name.
 pub const head_name: Literal = "head"
 
