@@ -77,6 +77,7 @@ Refusing everything would keep all of those. So these are proved too, of the cha
 - The head setter can choose any minimum. It's then the one in force, and the other bands keep theirs.
 - A setter is added only under a name that's free. The head setter can remove any other setter, whose token is then no longer stored. Neither touches anyone else's token.
 - If linking two lines, parting them or removing a line succeeds, it adds or removes just the links that it should.
+- No other route that's just for the head setter changes a minimum or a link.
 
 And these are proved of functions that the routes call:
 

@@ -41,6 +41,8 @@ fn set_minimum(caller: Staff<Text>, request: Request, band: Band, new: NewMinimu
       }
     }
 
+    claim state.has_same_links(old state)
+
     access.require_head(tx)
     state.minimums.put(band.name, new.minimum)
     http.json_of(200, view(state, band))

@@ -53,6 +53,8 @@ data NewLine is Json { name: Name }
 
 fn add(caller: Staff<Text>, request: Request, new: NewLine) -> Response {
   database.write(request, caller, (state, tx) => {
+    claim state.has_same_minimums(old state) and state.has_same_links(old state)
+
     access.require_head(tx)
     if state.lines.has(new.name) {
       fail error.conflict("a line already has that name", code: "name_taken")
@@ -75,6 +77,8 @@ fn remove(caller: Staff<Text>, request: Request, name: Name) -> Response {
           == ((old state).are_linked(left, right) and left != name and right != name)
       }
     }
+
+    claim state.has_same_minimums(old state)
 
     access.require_head(tx)
 
@@ -99,6 +103,8 @@ fn link(caller: Staff<Text>, request: Request, name: Name, other: Name) -> Respo
       }
     }
 
+    claim state.has_same_minimums(old state)
+
     access.require_head(tx)
     if name == other { fail error.bad_request("a line can't be its own neighbor") }
     add_neighbor(edit state, name, other)
@@ -116,6 +122,8 @@ fn unlink(caller: Staff<Text>, request: Request, name: Name, other: Name) -> Res
           == ((old state).are_linked(left, right) and not is_pair(left, right, name, other))
       }
     }
+
+    claim state.has_same_minimums(old state)
 
     access.require_head(tx)
     drop_neighbor(edit state, name, other)

@@ -116,6 +116,7 @@ fn reject(caller: Staff<Text>, request: Request, id: Str) -> Response {
   database.write(request, caller, (state, tx) => {
     claim succeeds == (tx.role == head_role and (old state).resets.row(id)?.status == :pending)
     claim if succeeds { state.resets.row(id)?.status == :rejected }
+    claim state.has_same_minimums(old state) and state.has_same_links(old state)
 
     access.require_head(tx)
     planning.set_aside(edit state, id, :rejected)
@@ -131,6 +132,7 @@ fn approve(caller: Staff<Text>, request: Request, id: Str) -> Response {
     }
 
     claim if succeeds { state.resets.row(id)?.status == :approved }
+    claim state.has_same_minimums(old state) and state.has_same_links(old state)
 
     access.require_head(tx)
     planning.approve(edit state, id)

@@ -33,6 +33,7 @@ fn add(caller: Staff<Text>, request: Request, new: NamedSetter) -> Response {
     }
 
     claim state.setters.differs_only_at((old state).setters, new.name)
+    claim state.has_same_minimums(old state) and state.has_same_links(old state)
 
     access.require_head(tx)
     if new.name == head_name or state.setters.has(new.name) {
@@ -67,6 +68,7 @@ fn remove(caller: Staff<Text>, request: Request, name: Name) -> Response {
 
     claim if succeeds { state.setters.row(name) is none }
     claim state.setters.differs_only_at((old state).setters, name)
+    claim state.has_same_minimums(old state) and state.has_same_links(old state)
 
     access.require_head(tx)
     dismiss(edit state, name)

@@ -78,4 +78,14 @@ pub spec fn State.are_linked(self, name: Str, other: Str) -> Bool {
   @lines.row(name) is some(line) and line.neighbors.has(other)
 }
 
+// The rules let any change by the head setter edit a minimum or a link, and one that got lost would
+// let a bad reset through. So each of the head setter's routes claims which it leaves alone.
+pub spec fn State.has_same_minimums(self, before: State) -> Bool {
+  every band: Band { @minimum(band) == before.minimum(band) }
+}
+
+pub spec fn State.has_same_links(self, before: State) -> Bool {
+  every name: Text, other: Text { @are_linked(name, other) == before.are_linked(name, other) }
+}
+
 pub proof fn new_state_is_valid() { claim State {}.is_valid() }
