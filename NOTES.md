@@ -3,6 +3,9 @@
 ## Open questions
 - **What if a band is already under its minimum,** as in a new gym, or after the head setter raises one? SPEC.md refuses a reset that would "drop a band below its minimum". We refuse a reset that leaves a band both under its minimum and with fewer routes than it had. So a short band can't lose a route, but it doesn't block resets that leave it alone or only partly fill it.
 - **May the head setter approve their own reset?** We say yes, since nobody else could.
+- **Should the history of resets have a limit?** We trust setters, give them no quota, and keep every reset in memory for good. So a runaway client that keeps proposing and withdrawing can fill it: on the largest wall, 650 rounds filled a server of 256 MB in under a minute. Setters' writes are then refused. The head setter can still remove that setter, but no route deletes the resets. The alternatives are a daily quota, or deleting old withdrawn and rejected resets.
+- **Must a removed setter's reads stop at once?** Their writes and new requests do. A read that had begun, and whose body is sent slowly, can still be answered for up to about 3 seconds, with the data as it is then. The alternative is to refuse any read that has a body.
+- **Should the server refuse to start with a `HEAD_TOKEN` that no client could send,** such as one that ends in a line break? It starts, and the head setter gets 401. The runtime holds that token and the program can't look at it. The alternative is to read it as an ordinary setting, which gives up that protection.
 
 ## What must always hold
 1. Neighboring routes never have the same hold color.

@@ -8,7 +8,7 @@ An HTTP service for one climbing gym. Setters claim lines and propose resets. Th
     export HEAD_TOKEN=$(openssl rand -hex 24)
     tmp/main &
 
-`HEAD_TOKEN` is the head setter's token, of at least 16 bytes. The server listens on `HOST` and `PORT` (127.0.0.1:8080), and saves its data in the folder `DATA` (data/). Once it's listening, and with `jq` to read the replies:
+`HEAD_TOKEN` is the head setter's token, of at least 16 bytes. It can't have a line break, or a space at either end: the server would start, but the head setter couldn't sign in. The server listens on `HOST` and `PORT` (127.0.0.1:8080), and saves its data in the folder `DATA` (data/). Once it's listening, and with `jq` to read the replies:
 
     as() { curl -s -H "Authorization: Bearer $1" -X "$2" "127.0.0.1:8080$3" ${4:+--json} ${4:+"$4"}; }
 
@@ -61,7 +61,7 @@ A reset gives each of its lines a new route, or `null` to leave it bare. Either 
 These are proved for every request, starting from a new gym, and are also checked before each change is saved (src/rules.stet and src/valid.stet):
 
 - Neighboring routes never share a color, whether a reset goes up or two lines become neighbors.
-- No change leaves a band with fewer routes than it had and also fewer than its minimum. A band's count is of just the routes whose grades are in its range.
+- No change leaves a band with fewer routes than it had and also fewer than its minimum.
 - A route goes up or comes down only when a reset of its line is approved. Each line of that reset then has what was proposed for it.
 - A reset changes only lines that its setter has claimed. It's decided at most once, and can't be edited.
 - A line has at most one claim. Setters claim only for themselves, and only the holder or the head setter can release a claim.
@@ -84,18 +84,21 @@ And these are proved of functions that the routes call:
 - `planning.approve` releases the reset's lines and no others, and `planning.set_aside`, which rejects or withdraws, leaves every line with its holder.
 - `claims.release_all`, for a setter who is being removed, ends their claims and pending resets, and nobody else's.
 - `State.check_caller`, which the store runs before each change, lets a setter's token through exactly when it's still the one stored for their name.
+- The index that `State.route_count` counts a band by has just the routes whose grades are in its range.
 - `wall.obstacle_to` finds an obstacle exactly when a plan isn't sound.
 
 ### Where the proofs stop
 
 - A proof begins once the caller is signed in and the request is read, and ends before the change is saved and the reply is sent. So a change that's proved to go through can still fail on a full disk, a time limit or a panic.
+- A request under an idempotency key that's been used is answered without running its route's change.
 - They start from a new gym. Nothing checks the rows that an earlier version saved.
 - They take the store library's word for how rows are kept and counted.
 
 ## What's only tested
 
-- Sign-in: which token is whose, and that a token stops working when its setter is removed, even in a request that has begun, or when the server restarts with a new `HEAD_TOKEN`. The server doesn't start with a missing or short one.
+- Sign-in: which token is whose, and that a token stops working when its setter is removed, even in a write that has begun, or when the server restarts with a new `HEAD_TOKEN`. The server doesn't start with a missing or short one.
 - That tokens are never saved or logged, and that no reply to anyone else depends on a setter's token.
 - That a request is read and answered correctly, including each refusal's code and which obstacle is named, and that valid requests to add or remove a setter or to change the layout are accepted. Generated runs make every kind of change on both the server and a plain model of a four-line gym, and compare what they show after each.
+- That a repeated write isn't done twice, and that a new setter inherits no idempotency keys from a removed one with their name.
 - That requests made at the same time take effect one after another, and that a crash or a disk fault leaves a reset all up or all down.
 - The limits on size. test/largest.stet resets a wall of 2,000 lines on the built server, and sends it bodies of 1 MiB and of one byte more.
