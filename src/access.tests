@@ -2,7 +2,7 @@
 import server/access_test { Customer }
 import server/request_search
 import server/scenarios
-import ./gym { add_row, head, hire, propose_as, put_minimum, reset_wall, with_server }
+import ./gym { add_row, head, hire, make_day, propose_as, put_minimum, reset_wall, with_server }
 
 // Everyone works in one gym, so the test's two "customers" are just two crews of setters.
 fn set_up_crew(name: Str) -> Customer {
@@ -14,6 +14,7 @@ fn set_up_crew(name: Str) -> Customer {
   reset_wall(setter, [(left, "blue V1"), (right, "red V4")])
   _ = put_minimum("beginner", 1)
   _ = propose_as(setter, [(left, "red V1"), (right, "blue V4")])
+  expect make_day("{name}-day").status() == 201
   Customer {
     people: [head(), setter],
     refused: [
@@ -21,6 +22,7 @@ fn set_up_crew(name: Str) -> Customer {
       (setter, "POST PUT DELETE /lines/* except /lines/:name/claim"),
       (setter, "PUT /bands/*"),
       (setter, "POST /resets/:id/* except /resets/:id/withdraw"),
+      (setter, "POST /days/*"),
       (leaver, "/* except /healthz"),
     ],
   }

@@ -76,6 +76,10 @@ pub fn reset_wall(setter: TestClient, changes: [(Str, Str)]) {
   expect ask_approval(propose_as(setter, changes)).status() == 204
 }
 
+pub fn make_day(name: Str) -> Reply { head().post("/days", named(name)) }
+
+pub fn cancel_day(name: Str) -> Reply { head().post("/days/{name}/cancel", "") }
+
 // What's on each line, in the order of their names, written as for `plan_of`.
 pub fn routes_shown() -> List<Text> {
   shown = head().get("/lines")

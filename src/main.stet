@@ -13,6 +13,7 @@ import server/saved_state
 import ./access
 import ./bands
 import ./claims
+import ./days
 import ./lines
 import ./refusals
 import ./resets
@@ -25,6 +26,7 @@ fn add_routes(edit router: http.Router<Text>) {
   claims.add_routes(edit router)
   bands.add_routes(edit router)
   resets.add_routes(edit router)
+  days.add_routes(edit router)
   router.health("/healthz", () => true)
 }
 

@@ -25,7 +25,7 @@ data Summary is Json { id: Text, setter: Text, status: Status, proposed_at: Mome
 data SummaryPage { resets: List<Summary>, next: Text? }
 SummaryPage is Json { writes_null = true }
 
-type PageSize = Int where 1 <= it <= 200
+pub type PageSize = Int where 1 <= it <= 200
 data Wanted is http.Query { status: Status = :pending, from: Text = "", limit: PageSize = 50 }
 
 // Ids are in the order of their proposals, so the oldest comes first.

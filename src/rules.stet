@@ -18,7 +18,7 @@ pub State is saved_state.Stored {
 
   fn rules(before: State, after: State, edit tx: Tx) {
     // A new table won't compile until it's listed here.
-    State { setters, lines, minimums, resets: _, routes: _, claims: _ } = after
+    State { setters, lines, minimums, days, resets: _, routes: _, claims: _ } = after
     is_head = tx.role == head_role
 
     kept_staffing = tx.keeps_rule(
@@ -46,6 +46,12 @@ pub State is saved_state.Stored {
     )
     proved require kept_minimums
 
+    kept_days = tx.keeps_rule(
+      "only the head setter makes a day or decides on it",
+      days.all_changes(before.days, (_, _, _) => is_head),
+    )
+    proved require kept_days
+
     // The first rule that's broken is the one that's reported.
     mutual = links_are_mutual(before, after)
     tx.guard_rule("a line is its neighbor's neighbor", mutual)
@@ -69,11 +75,14 @@ pub State is saved_state.Stored {
     tx.guard_rule("an approved reset goes up whole, on its setter's lines", whole)
     staffed = work_has_setters(before, after)
     tx.guard_rule("a claim or a pending reset belongs to a setter who exists", staffed)
+    days_once = decides_days_once(before, after)
+    tx.guard_rule("a day is decided once, and keeps its name for good", days_once)
 
     if tx.skips_proof { return }
     proved require own_lines
     proved require by_head
     proved require enough
+    proved require days_once
 
     // The others rely on a valid state. A new server has one, and every change keeps it so.
     proved require if before.is_valid() { after.is_valid() }
@@ -174,6 +183,15 @@ fn State.has_work(self, setter: Str) -> Bool {
 
   pending = @resets.all_with_key(it => it.status, Status.pending.name).values()
   @claims.count_by(it => it.setter, setter) > 0 or pending.any(reset => reset.setter == setter)
+}
+
+// ## Days
+
+fn decides_days_once(before: State, after: State) -> Bool {
+  after.days.all_changes(before.days, (_, old_day, new_day) => {
+    day = new_day else return false
+    (old_day else day).status == :open
+  })
 }
 
 // ## The wall

@@ -70,6 +70,17 @@ pub ResetIndexes is store.Indexes<Text, Reset> {
   fn add_keys(edit self, _id: Text, reset: Reset) { @status.add(reset.status.name) }
 }
 
+pub type DayStatus = open | approved | cancelled
+pub DayStatus is Json
+
+// A setting day, whose resets are approved as one.
+pub data Day { status: DayStatus = :open }
+pub data DayIndexes { status: store.Index<Text> }
+
+pub DayIndexes is store.Indexes<Text, Day> {
+  fn add_keys(edit self, _name: Text, day: Day) { @status.add(day.status.name) }
+}
+
 // `reset` is the id of the pending reset that this line is in.
 pub data Claim { setter: Text, reset: Text? = none }
 pub data ClaimIndexes { setter: store.Index<Text> }
@@ -85,6 +96,7 @@ pub type State {
   pub lines: store.Table<Text, Line> = store.Table(),  // by name
   pub minimums: store.Table<Text, Minimum> = store.Table(),  // by the band's name
   pub resets: store.Table<Text, Reset, store.InMemory, ResetIndexes> = store.Table(),  // by id
+  pub days: store.Table<Text, Day, store.InMemory, DayIndexes> = store.Table(),  // by name
 
   // These are keyed by line, so a line has at most one of each.
   pub routes: store.Table<Text, Route, store.InMemory, RouteIndexes> = store.Table(),

@@ -14,6 +14,8 @@ fn gym() -> State {
   state.routes.put("b", Route { color: :blue, grade: 4 })
   state.resets.put("open", reset_of("ann", "a", Route { color: :green, grade: 1 }))
   state.resets.put("closed", Reset { ..reset_of("ann", "a", none), status: :rejected })
+  state.days.put("mon", Day { status: :cancelled })
+  state.days.put("tue", Day {})
   state
 }
 
@@ -159,4 +161,19 @@ test "no band drops below its minimum" {
   expect broken_rule("head", state => state.routes.put("a", Route { color: :red, grade: 3 }))
     == rule
   expect broken_rule("head", state => state.minimums.put("beginner", 9)) == ""
+}
+
+test "only the head setter makes a day or decides on it" {
+  rule = "only the head setter makes a day or decides on it"
+  (name, day) = each(("wed", Day {}), ("tue", Day { status: :cancelled }))
+  expect broken_rule("head", state => state.days.put(name, day)) == ""
+  expect broken_rule("ann", state => state.days.put(name, day)) == rule
+}
+
+test "a day is decided once, and keeps its name for good" {
+  rule = "a day is decided once, and keeps its name for good"
+  expect broken_rule("head", state => state.days.put("mon", Day {})) == rule
+  expect broken_rule("head", state => state.days.put(each("mon", "wed"), Day { status: :approved }))
+    == rule
+  expect broken_rule("head", state => state.days.remove(each("mon", "tue"))) == rule
 }
