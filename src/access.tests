@@ -2,19 +2,22 @@
 import server/access_test { Customer }
 import server/request_search
 import server/scenarios
-import ./gym { add_row, head, hire, make_day, propose_as, put_minimum, reset_wall, with_server }
+import ./gym {
+  add_row, head, hire, make_day, propose_as, put_in, put_minimum, reset_wall, with_server,
+}
 
 // Everyone works in one gym, so the test's two "customers" are just two crews of setters.
 fn set_up_crew(name: Str) -> Customer {
   (setter, leaver) = (hire(name), hire("{name}-leaver"))
   _ = head().delete("/setters/{name}-leaver")
-  (left, right) = ("{name}-left", "{name}-right")
-  add_row([left, right, "{name}-spare"])
+  (left, right, late) = ("{name}-left", "{name}-right", "{name}-late")
+  add_row([left, right, "{name}-spare", late])
   expect setter.put("/lines/{left}/claim", "").status() == 204
   reset_wall(setter, [(left, "blue V1"), (right, "red V4")])
   _ = put_minimum("beginner", 1)
   _ = propose_as(setter, [(left, "red V1"), (right, "blue V4")])
   expect make_day("{name}-day").status() == 201
+  expect put_in(setter, "{name}-day", propose_as(setter, [(late, "pink V9")])).status() == 204
   Customer {
     people: [head(), setter],
     refused: [

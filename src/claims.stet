@@ -132,7 +132,7 @@ pub fn release_all(edit state: State, setter: Str) {
       identical(state.resets.row(id), (old state).resets.row(id))
         or ((old state).resets.row(id) is some(was)
           and was.status == :pending
-          and identical(state.resets.row(id), some(Reset { ..was, status: :withdrawn })))
+          and identical(state.resets.row(id), some(Reset { ..was, status: :withdrawn, day: none })))
     }
 
     if state.claims.get(name)?.reset is some(id) { planning.set_aside(edit state, id, :withdrawn) }

@@ -12,6 +12,8 @@ pub fn add_routes(edit router: http.Router<Text>) {
   router.read("GET /days", list)
   router.read("GET /days/:name", show)
   router.write("POST /days", add)
+  router.write("PUT /days/:name/resets/:id", put_reset)
+  router.write("DELETE /days/:name/resets/:id", delete_reset)
   router.write("POST /days/:name/cancel", cancel)
 }
 
@@ -30,11 +32,11 @@ fn list(_: SignedIn<Text>, request: Request, wanted: Wanted) -> SummaryPage {
   })
 }
 
-data DayView { name: Text, status: DayStatus }
+data DayView { name: Text, status: DayStatus, resets: List<Text> }
 DayView is Json { writes_null = true }
 
 fn view(state: State, name: Str) -> DayView {
-  DayView { name, status: scheduling.find(state, name).status }
+  DayView { name, status: scheduling.find(state, name).status, resets: state.resets_in(name) }
 }
 
 fn show(_: SignedIn<Text>, request: Request, name: Name) -> DayView {
@@ -54,6 +56,20 @@ fn add(caller: Staff<Text>, request: Request, new: NewDay) -> Response {
 
     state.days.insert(new.name, Day {})
     Created(view(state, new.name)).respond()
+  })
+}
+
+fn put_reset(caller: SignedIn<Text>, request: Request, name: Name, id: Str) -> Response {
+  database.write(request, caller, (state, tx) => {
+    scheduling.put_in(edit state, tx, name, id)
+    http.empty(204)
+  })
+}
+
+fn delete_reset(caller: SignedIn<Text>, request: Request, name: Name, id: Str) -> Response {
+  database.write(request, caller, (state, tx) => {
+    scheduling.take_out(edit state, tx, name, id)
+    http.empty(204)
   })
 }
 

@@ -1,5 +1,28 @@
-import server/scenarios { kill, start }
-import ./gym { cancel_day, head, hire, make_day, named, refusal, with_server }
+import server/scenarios { kill, start, TestClient }
+import ./gym {
+  add_row, ask_approval, cancel_day, day_of, head, hire, make_day, named, obstacle_of, propose_as,
+  put_in, put_minimum, refusal, reset_wall, resets_in, status_of, take_out, with_server,
+}
+
+// `a` is the id of Ann's reset of line a, and `b` is that of Bo's reset of line b.
+type Tuesday { ann: TestClient, bo: TestClient, a: Text, b: Text }
+
+// Two resets that only work together are in the day "tue".
+fn set_up_tuesday() -> Tuesday {
+  (ann, bo) = (hire("ann"), hire("bo"))
+  add_row(["a", "b", "c", "d"])
+  reset_wall(head(), [("a", "red V1"), ("b", "blue V4"), ("c", "green V4"), ("d", "yellow V7")])
+  for (band, minimum) in [("beginner", 1), ("intermediate", 2), ("advanced", 1), ("expert", 0)] {
+    expect put_minimum(band, minimum).status() == 200
+  }
+
+  a = propose_as(ann, [("a", "blue V4")])
+  b = propose_as(bo, [("b", "red V1")])
+  for id in [a, b] { expect refusal(ask_approval(id)) == "409 same_color" }
+  expect make_day("tue").status() == 201
+  expect put_in(bo, "tue", b).status() == 204 and put_in(ann, "tue", a).status() == 204
+  Tuesday { ann, bo, a, b }
+}
 
 fn names_in(page: scenarios.Reply) -> List<Text> {
   List.filled_by(page.int_at("days.size"), at => page.text_at("days.{at}.name"))
@@ -41,5 +64,59 @@ test "only the head setter cancels a day, once and for good" with scenarios {
     start([])
     expect ann.get("/days/tue").text_at("status") == "cancelled"
     expect refusal(cancel_day("tue")) == "409 not_open"
+  })
+}
+
+test "a reset is in one day, and can't go up alone until it leaves" with scenarios {
+  with_server(() => {
+    Tuesday { ann, bo, a, b } = set_up_tuesday()
+    expect refusal(ask_approval(a)) == "409 in_day" and obstacle_of(a) == "in_day"
+    expect put_in(ann, "tue", a).status() == 204 and resets_in("tue") == [a, b]
+    expect refusal(take_out(bo, "tue", a)) == "403 not_yours"
+    expect ann.post("/days/tue/cancel", "").status() == 403
+
+    expect make_day("wed").status() == 201
+    expect refusal(put_in(ann, "wed", a)) == "409 in_day"
+    expect take_out(ann, "wed", a).status() == 404
+    expect bo.get("/resets").text_at("resets.0.day") == "tue"
+
+    expect cancel_day("tue").status() == 204 and resets_in("tue") == []
+    expect status_of(a) == "pending" and day_of(a) == "" and obstacle_of(a) == "same_color"
+    expect bo.get("/resets").json_at("resets.0.day") == "null"
+    expect put_in(ann, "wed", a).status() == 204 and day_of(a) == "wed"
+  })
+}
+
+test "a reset leaves its day when it's withdrawn, or its setter is removed" with scenarios {
+  with_server(() => {
+    Tuesday { ann, a, b, .. } = set_up_tuesday()
+    expect head().delete("/setters/bo").status() == 204
+    expect status_of(b) == "withdrawn" and day_of(b) == "" and resets_in("tue") == [a]
+    expect refusal(put_in(head(), "tue", b)) == "409 not_pending"
+
+    expect ann.post("/resets/{a}/withdraw", "").status() == 204
+    expect ann.get("/days/tue").text_at("status") == "open" and resets_in("tue") == []
+  })
+}
+
+fn move(is_put: Bool, setter: TestClient, day: Str, id: Str) -> Text {
+  refusal(if is_put { put_in(setter, day, id) } else { take_out(setter, day, id) })
+}
+
+test "a move is refused for its path, then its caller, then a closed day" with scenarios {
+  with_server(() => {
+    Tuesday { ann, bo, a, b } = set_up_tuesday()
+    expect head().post("/resets/{b}/reject", "").status() == 204
+    expect make_day("wed").status() == 201 and cancel_day("wed").status() == 204
+    for is_put in [true, false] {
+      expect move(is_put, bo, "thu", a) == "404 not_found"
+      expect move(is_put, bo, "wed", "nothing") == "404 not_found"
+      expect move(is_put, bo, "wed", a) == "403 not_yours"
+      expect move(is_put, ann, "wed", a) == "409 not_open"
+      expect move(is_put, bo, "wed", b) == "409 not_open"
+    }
+
+    expect take_out(head(), "tue", a).status() == 204 and status_of(a) == "pending"
+    expect put_in(head(), "tue", a).status() == 204 and resets_in("tue") == [a]
   })
 }

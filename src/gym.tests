@@ -80,6 +80,26 @@ pub fn make_day(name: Str) -> Reply { head().post("/days", named(name)) }
 
 pub fn cancel_day(name: Str) -> Reply { head().post("/days/{name}/cancel", "") }
 
+pub fn put_in(setter: TestClient, day: Str, id: Str) -> Reply {
+  setter.put("/days/{day}/resets/{id}", "")
+}
+
+pub fn take_out(setter: TestClient, day: Str, id: Str) -> Reply {
+  setter.delete("/days/{day}/resets/{id}")
+}
+
+pub fn resets_in(day: Str) -> List<Text> {
+  json.decode<List<Text>>(head().get("/days/{day}").json_at("resets"))
+}
+
+// Returns "" if the reset is in no day.
+pub fn day_of(id: Str) -> Text {
+  shown = head().get("/resets/{id}")
+  if shown.json_at("day") == "null" { "" } else { shown.text_at("day") }
+}
+
+pub fn obstacle_of(id: Str) -> Text { head().get("/resets/{id}").text_at("obstacle.error") }
+
 // What's on each line, in the order of their names, written as for `plan_of`.
 pub fn routes_shown() -> List<Text> {
   shown = head().get("/lines")

@@ -1,6 +1,6 @@
 // A reset's life, from its proposal to the decision on it.
 import error
-import ./refusals
+import ./refusals { Refusal }
 import ./state { Claim, Plan, Reset, State, Status }
 import ./wall
 
@@ -60,6 +60,7 @@ pub fn find_pending(state: State, id: Str) -> Reset {
 pub spec fn can_approve(state: State, id: Str) -> Bool {
   state.resets.row(id) is some(reset)
     and reset.status == :pending
+    and reset.day is none
     and wall.is_sound(state, reset.plan)
 }
 
@@ -76,12 +77,20 @@ pub fn approve(edit state: State, id: Str) {
   }
 
   reset = find_pending(state, id)
+  if reset.day is some(day) { fail in_day(day) }
   wall.put_up(edit state, reset.plan)
   state.resets.put(id, Reset { ..reset, status: :approved })
   remove_claims(edit state, reset.plan)
 }
 
-// Ends a reset without touching the wall. Its setter keeps the lines, and so can propose another.
+// Why `approve` would refuse this pending reset now.
+pub fn obstacle_to(state: State, reset: Reset) -> Refusal? {
+  day = reset.day else return wall.obstacle_to(state, reset.plan)
+  refusals.describe(in_day(day))
+}
+
+// Ends a reset without touching the wall, and takes it out of its day. Its setter keeps the lines,
+// and so can propose another.
 pub fn set_aside(edit state: State, id: Str, status: Status) {
   require status is :rejected | :withdrawn
   claim succeeds == ((old state).resets.row(id)?.status == :pending)
@@ -93,7 +102,7 @@ pub fn set_aside(edit state: State, id: Str, status: Status) {
   }
 
   reset = find_pending(state, id)
-  state.resets.put(id, Reset { ..reset, status })
+  state.resets.put(id, Reset { ..reset, status, day: none })
   put_claims(edit state, reset.plan, Claim { setter: reset.setter })
 }
 
@@ -102,6 +111,10 @@ pub fn in_pending_reset(line: Str, id: Str) -> error.Error {
     ("line", line),
     ("id", id),
   ])
+}
+
+pub fn in_day(day: Str) -> error.Error {
+  refusals.conflict("in_day", `that reset is in the open day {day}`, [("day", day)])
 }
 
 fn put_claims(edit state: State, plan: Plan, held: Claim) {

@@ -7,7 +7,6 @@ import ./access
 import ./planning
 import ./refusals { Refusal }
 import ./state { database, head_role, Name, Plan, Reset, State, Status }
-import ./wall
 
 pub fn add_routes(edit router: http.Router<Text>) {
   router.read("GET /resets", list)
@@ -20,7 +19,8 @@ pub fn add_routes(edit router: http.Router<Text>) {
   router.write("POST /resets/:id/approve", approve)
 }
 
-data Summary is Json { id: Text, setter: Text, status: Status, proposed_at: Moment }
+data Summary { id: Text, setter: Text, status: Status, proposed_at: Moment, day: Text? }
+Summary is Json { writes_null = true }
 
 data SummaryPage { resets: List<Summary>, next: Text? }
 SummaryPage is Json { writes_null = true }
@@ -33,7 +33,13 @@ fn list(_: SignedIn<Text>, request: Request, wanted: Wanted) -> SummaryPage {
   database.read(request, state => {
     rows = state.resets.all_with_key(it => it.status, wanted.status.name)
     page = rows.page(wanted.from, wanted.limit, (id, reset) => {
-      Summary { id, setter: reset.setter, status: reset.status, proposed_at: reset.proposed_at }
+      Summary {
+        id,
+        setter: reset.setter,
+        status: reset.status,
+        proposed_at: reset.proposed_at,
+        day: reset.day,
+      }
     })
 
     SummaryPage { resets: page.items, next: page.next }
@@ -46,6 +52,7 @@ data ResetView {
   setter: Text,
   status: Status,
   proposed_at: Moment,
+  day: Text?,
   lines: Plan,
   obstacle: Refusal?,
 }
@@ -53,9 +60,10 @@ data ResetView {
 ResetView is Json { writes_null = true }
 
 fn view(state: State, id: Str) -> ResetView {
-  Reset { setter, status, proposed_at, plan } = planning.find(state, id)
-  obstacle = if status == :pending { wall.obstacle_to(state, plan) } else { none }
-  ResetView { id, setter, status, proposed_at, lines: plan, obstacle }
+  reset = planning.find(state, id)
+  obstacle = if reset.status == :pending { planning.obstacle_to(state, reset) } else { none }
+  Reset { setter, status, proposed_at, day, plan } = take reset
+  ResetView { id, setter, status, proposed_at, day, lines: plan, obstacle }
 }
 
 fn show(_: SignedIn<Text>, request: Request, id: Str) -> ResetView {

@@ -77,12 +77,17 @@ pub State is saved_state.Stored {
     tx.guard_rule("a claim or a pending reset belongs to a setter who exists", staffed)
     days_once = decides_days_once(before, after)
     tx.guard_rule("a day is decided once, and keeps its name for good", days_once)
+    own_resets = may_schedule(before, after, tx.user_id, is_head)
+    tx.guard_rule("only its setter or the head setter moves a reset between days", own_resets)
+    in_step = days_match_their_resets(before, after)
+    tx.guard_rule("an open day holds only pending resets, and a cancelled one none", in_step)
 
     if tx.skips_proof { return }
     proved require own_lines
     proved require by_head
     proved require enough
     proved require days_once
+    proved require own_resets
 
     // The others rely on a valid state. A new server has one, and every change keeps it so.
     proved require if before.is_valid() { after.is_valid() }
@@ -94,6 +99,7 @@ pub State is saved_state.Stored {
     proved require if before.is_valid() { approved }
     proved require if before.is_valid() { whole }
     proved require if before.is_valid() { staffed }
+    proved require if before.is_valid() { in_step }
   }
 }
 
@@ -150,7 +156,8 @@ fn decides_once(before: State, after: State) -> Bool {
   after.resets.all_changes(before.resets, (_, old_reset, new_reset) => {
     reset = new_reset else return false
     proposed = old_reset else return reset.status == :pending
-    proposed.status == :pending and reset == Reset { ..proposed, status: reset.status }
+    proposed.status == :pending
+      and reset == Reset { ..proposed, status: reset.status, day: reset.day }
   })
 }
 
@@ -192,6 +199,33 @@ fn decides_days_once(before: State, after: State) -> Bool {
     day = new_day else return false
     (old_day else day).status == :open
   })
+}
+
+fn may_schedule(before: State, after: State, user: Str, is_head: Bool) -> Bool {
+  after.resets.all_changes(before.resets, (_, old_reset, new_reset) => {
+    old_reset?.day == new_reset?.day or is_head or new_reset?.setter == user
+  })
+}
+
+// This can be broken by saving a reset, or by deciding on a day.
+fn days_match_their_resets(before: State, after: State) -> Bool {
+  after.resets.all_changes(before.resets, (_, _, new_reset) => {
+    reset = new_reset else return true
+    after.matches_its_day(reset)
+  })
+    and after.days.all_changes(before.days, (name, _, _) => {
+      resets = after.resets.all_with_key(it => it.day, name).values()
+      resets.all(reset => after.matches_its_day(reset))
+    })
+}
+
+fn State.matches_its_day(self, reset: Reset) -> Bool {
+  name = reset.day else return true
+  match @days.get(name)?.status {
+    some(:open) => reset.status == :pending
+    some(:approved) => reset.status == :approved
+    some(:cancelled) | none => false
+  }
 }
 
 // ## The wall

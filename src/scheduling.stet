@@ -1,6 +1,8 @@
 // A setting day's life, from its making to the decision on it.
 import error
-import ./state { Day, State }
+import server/saved_state { Tx }
+import ./planning
+import ./state { Day, head_role, Reset, State }
 
 pub fn find(state: State, name: Str) -> Day {
   state.days.get(name) else fail error.not_found("there's no such day")
@@ -13,7 +15,40 @@ fn check_open(state: State, name: Str) {
   }
 }
 
+// The refusals that putting a reset in and taking it out share, in the order that they're given.
+fn check_move(state: State, tx: Tx, name: Str, id: Str) {
+  _ = find(state, name)
+  if planning.find(state, id).setter != tx.user_id and tx.role != head_role {
+    fail error.forbidden("that reset is another setter's", code: "not_yours")
+  }
+
+  check_open(state, name)
+}
+
+pub fn put_in(edit state: State, tx: Tx, name: Str, id: Str) {
+  check_move(state, tx, name, id)
+  reset = planning.find_pending(state, id)
+  if reset.day is some(day) {
+    if day == name { return }
+    fail planning.in_day(day)
+  }
+
+  state.resets.put(id, Reset { ..reset, day: name })
+}
+
+pub fn take_out(edit state: State, tx: Tx, name: Str, id: Str) {
+  check_move(state, tx, name, id)
+  reset = planning.find(state, id)
+  if reset.day != name { fail error.not_found("that reset isn't in that day") }
+  state.resets.put(id, Reset { ..reset, day: none })
+}
+
+// The day's resets stay pending.
 pub fn cancel(edit state: State, name: Str) {
   check_open(state, name)
+  for id in state.resets_in(name) {
+    state.resets.put(id, Reset { ..planning.find(state, id), day: none })
+  }
+
   state.days.put(name, Day { status: :cancelled })
 }

@@ -62,12 +62,23 @@ pub type Plan = Map<Text, Route?>
 pub type Status = pending | approved | rejected | withdrawn
 pub Status is Json
 
-pub data Reset { setter: Text, plan: Plan, proposed_at: Moment, status: Status = :pending }
+pub data Reset {
+  setter: Text,
+  plan: Plan,
+  proposed_at: Moment,
+  status: Status = :pending,
 
-pub data ResetIndexes { status: store.Index<Text> }
+  // Its open day, or the day that it went up with. Days keep no list, so it can't be in two.
+  day: Text? = none,
+}
+
+pub data ResetIndexes { status: store.Index<Text>, day: store.Index<Text> }
 
 pub ResetIndexes is store.Indexes<Text, Reset> {
-  fn add_keys(edit self, _id: Text, reset: Reset) { @status.add(reset.status.name) }
+  fn add_keys(edit self, _id: Text, reset: Reset) {
+    @status.add(reset.status.name)
+    if reset.day is some(name) { @day.add(name) }
+  }
 }
 
 pub type DayStatus = open | approved | cancelled
@@ -117,6 +128,11 @@ pub fn State.route_count(self, band: Band) -> Int { @routes.count_by(it => it.ba
 pub proof fn counts_the_bands_routes(state: State, band: Band, line: Text) {
   claim state.routes.rows_with(it => it.band, band.easiest).has(line)
     == (state.routes.row(line) is some(route) and band.easiest <= route.grade <= band.hardest)
+}
+
+// The ids of a day's resets, oldest first.
+pub fn State.resets_in(self, day: Str) -> List<Text> {
+  @resets.all_with_key(it => it.day, day).keys()
 }
 
 // A neighbor whose route has the same color as the one on this line, if there is one.

@@ -16,6 +16,9 @@ fn gym() -> State {
   state.resets.put("closed", Reset { ..reset_of("ann", "a", none), status: :rejected })
   state.days.put("mon", Day { status: :cancelled })
   state.days.put("tue", Day {})
+  state.lines.put("e", Line {})
+  state.claims.put("e", Claim { setter: "ann", reset: "booked" })
+  state.resets.put("booked", Reset { ..reset_of("ann", "e", none), day: "tue" })
   state
 }
 
@@ -98,6 +101,10 @@ fn set_status(edit state: State, id: Str, status: Status) {
   expect state.resets.update(id, reset => { reset.status = status })
 }
 
+fn set_day(edit state: State, id: Str, day: Text?) {
+  expect state.resets.update(id, reset => { reset.day = day })
+}
+
 test "a reset is decided once, as it was proposed" {
   rule = "a reset is decided once, as it was proposed"
   expect broken_rule("head", state => set_status(edit state, "open", :rejected)) == ""
@@ -117,8 +124,13 @@ test "only the head setter decides on a reset" {
 // Removes Ann, and does either part of tidying up after her.
 fn remove_ann(edit state: State, releases: Bool, withdraws: Bool) {
   state.setters.remove("ann")
-  if releases { state.claims.remove("a") }
-  if withdraws { set_status(edit state, "open", :withdrawn) }
+  for (line, id) in [("a", "open"), ("e", "booked")] {
+    if releases { state.claims.remove(line) }
+    if withdraws {
+      set_status(edit state, id, :withdrawn)
+      set_day(edit state, id, none)
+    }
+  }
 }
 
 test "a claim or a pending reset belongs to a setter who exists" {
@@ -165,9 +177,12 @@ test "no band drops below its minimum" {
 
 test "only the head setter makes a day or decides on it" {
   rule = "only the head setter makes a day or decides on it"
-  (name, day) = each(("wed", Day {}), ("tue", Day { status: :cancelled }))
-  expect broken_rule("head", state => state.days.put(name, day)) == ""
-  expect broken_rule("ann", state => state.days.put(name, day)) == rule
+  (user, expected) = each(("head", ""), ("ann", rule))
+  expect broken_rule(user, state => state.days.put("wed", Day {})) == expected
+  expect broken_rule(user, state => {
+    set_day(edit state, "booked", none)
+    state.days.put("tue", Day { status: :cancelled })
+  }) == expected
 }
 
 test "a day is decided once, and keeps its name for good" {
@@ -176,4 +191,20 @@ test "a day is decided once, and keeps its name for good" {
   expect broken_rule("head", state => state.days.put(each("mon", "wed"), Day { status: :approved }))
     == rule
   expect broken_rule("head", state => state.days.remove(each("mon", "tue"))) == rule
+}
+
+test "only its setter or the head setter moves a reset between days" {
+  rule = "only its setter or the head setter moves a reset between days"
+  (user, expected) = each(("head", ""), ("ann", ""), ("bo", rule))
+  expect broken_rule(user, state => set_day(edit state, "open", "tue")) == expected
+  expect broken_rule(user, state => set_day(edit state, "booked", none)) == expected
+}
+
+test "an open day holds only pending resets, and a cancelled one none" {
+  rule = "an open day holds only pending resets, and a cancelled one none"
+  expect broken_rule("ann", state => set_day(edit state, "open", each("mon", "wed"))) == rule
+  expect broken_rule("head", state => state.days.put("tue", Day { status: :cancelled })) == rule
+  for status in [Status.approved, Status.rejected, Status.withdrawn] {
+    expect broken_rule("head", state => set_status(edit state, "booked", status)) == rule
+  }
 }

@@ -9,6 +9,7 @@ pub spec fn State.is_valid(self) -> Bool {
     and @pending_resets_hold_their_lines()
     and @claims_have_setters()
     and @pending_resets_have_setters()
+    and @resets_match_their_days()
 }
 
 pub spec fn State.colors_are_distinct(self) -> Bool {
@@ -45,6 +46,17 @@ pub spec fn State.pending_resets_have_setters(self) -> Bool {
   every id: Text {
     if @resets.row(id) is some(reset) and reset.status == :pending {
       @is_setter(reset.setter) and not reset.plan.is_empty()
+    }
+  }
+}
+
+// An open day holds only pending resets, an approved one only approved ones, and a cancelled one
+// none.
+pub spec fn State.resets_match_their_days(self) -> Bool {
+  every id: Text {
+    if @resets.row(id) is some(reset) and reset.day is some(name) {
+      (reset.status == :pending and @days.row(name)?.status == :open)
+        or (reset.status == :approved and @days.row(name)?.status == :approved)
     }
   }
 }
