@@ -3,7 +3,8 @@ import server/access_test { Customer }
 import server/request_search
 import server/scenarios
 import ./gym {
-  add_row, head, hire, make_day, propose_as, put_in, put_minimum, reset_wall, with_server,
+  add_row, approve_day, head, hire, make_day, propose_as, put_in, put_minimum, reset_wall,
+  with_server,
 }
 
 // Everyone works in one gym, so the test's two "customers" are just two crews of setters.
@@ -14,6 +15,10 @@ fn set_up_crew(name: Str) -> Customer {
   add_row([left, right, "{name}-spare", late])
   expect setter.put("/lines/{left}/claim", "").status() == 204
   reset_wall(setter, [(left, "blue V1"), (right, "red V4")])
+  done = propose_as(setter, [(late, "teal V9")])
+  expect make_day("{name}-done").status() == 201
+  expect put_in(setter, "{name}-done", done).status() == 204
+  expect approve_day("{name}-done", [done]).status() == 204
   _ = put_minimum("beginner", 1)
   _ = propose_as(setter, [(left, "red V1"), (right, "blue V4")])
   expect make_day("{name}-day").status() == 201

@@ -15,6 +15,7 @@ pub fn add_routes(edit router: http.Router<Text>) {
   router.write("PUT /days/:name/resets/:id", put_reset)
   router.write("DELETE /days/:name/resets/:id", delete_reset)
   router.write("POST /days/:name/cancel", cancel)
+  router.write("POST /days/:name/approve", approve)
 }
 
 data Summary is Json { name: Text, status: DayStatus }
@@ -79,6 +80,19 @@ fn cancel(caller: Staff<Text>, request: Request, name: Name) -> Response {
 
     access.require_head(tx)
     scheduling.cancel(edit state, name)
+    http.empty(204)
+  })
+}
+
+type DistinctIds = List<Text> where Set.of(it).size == it.size, "can't have the same id twice"
+data Approval is Json { resets: DistinctIds }
+
+fn approve(caller: Staff<Text>, request: Request, name: Name, approval: Approval) -> Response {
+  database.write(request, caller, (state, tx) => {
+    claim state.has_same_minimums(old state) and state.has_same_links(old state)
+
+    access.require_head(tx)
+    scheduling.approve(edit state, name, approval.resets)
     http.empty(204)
   })
 }

@@ -1,11 +1,15 @@
 import server/scenarios { kill, start, TestClient }
 import ./gym {
-  add_row, ask_approval, cancel_day, day_of, head, hire, make_day, named, obstacle_of, propose_as,
-  put_in, put_minimum, refusal, reset_wall, resets_in, status_of, take_out, with_server,
+  add_row, approve_day, ask_approval, cancel_day, day_of, head, hire, holder_of, make_day, named,
+  naming, routes_shown, obstacle_of, propose_as, put_in, put_minimum, refusal, reset_wall,
+  resets_in, status_of, take_out, with_server,
 }
 
 // `a` is the id of Ann's reset of line a, and `b` is that of Bo's reset of line b.
 type Tuesday { ann: TestClient, bo: TestClient, a: Text, b: Text }
+
+const old_wall: List<Text> = ["red V1", "blue V4", "green V4", "yellow V7"]
+const new_wall: List<Text> = ["blue V4", "red V1", "green V4", "yellow V7"]
 
 // Two resets that only work together are in the day "tue".
 fn set_up_tuesday() -> Tuesday {
@@ -73,6 +77,7 @@ test "a reset is in one day, and can't go up alone until it leaves" with scenari
     expect refusal(ask_approval(a)) == "409 in_day" and obstacle_of(a) == "in_day"
     expect put_in(ann, "tue", a).status() == 204 and resets_in("tue") == [a, b]
     expect refusal(take_out(bo, "tue", a)) == "403 not_yours"
+    expect ann.post("/days/tue/approve", naming([a, b])).status() == 403
     expect ann.post("/days/tue/cancel", "").status() == 403
 
     expect make_day("wed").status() == 201
@@ -96,6 +101,8 @@ test "a reset leaves its day when it's withdrawn, or its setter is removed" with
 
     expect ann.post("/resets/{a}/withdraw", "").status() == 204
     expect ann.get("/days/tue").text_at("status") == "open" and resets_in("tue") == []
+    expect refusal(approve_day("tue", [a])) == "409 day_changed"
+    expect refusal(approve_day("tue", [])) == "409 empty_day"
   })
 }
 
@@ -118,5 +125,68 @@ test "a move is refused for its path, then its caller, then a closed day" with s
 
     expect take_out(head(), "tue", a).status() == 204 and status_of(a) == "pending"
     expect put_in(head(), "tue", a).status() == 204 and resets_in("tue") == [a]
+  })
+}
+
+test "resets that are refused alone go up together, and their day is then closed" with scenarios {
+  with_server(() => {
+    Tuesday { ann, a, b, .. } = set_up_tuesday()
+    expect resets_in("tue") == [a, b]
+    expect approve_day("tue", [b, a]).status() == 204
+    expect routes_shown() == new_wall and holder_of("a") == "" and holder_of("b") == ""
+    for id in [a, b] { expect status_of(id) == "approved" and day_of(id) == "tue" }
+
+    kill()
+    start([])
+    expect ann.get("/days/tue").text_at("status") == "approved" and resets_in("tue") == [a, b]
+    expect names_in(ann.get("/days?status=approved")) == ["tue"]
+    expect ann.get("/resets?status=approved").text_at("resets.1.day") == "tue"
+    for reply in [approve_day("tue", [a, b]), cancel_day("tue"), take_out(ann, "tue", a)] {
+      expect refusal(reply) == "409 not_open"
+    }
+
+    expect refusal(approve_day("tue", [])) == "409 not_open"
+    expect refusal(put_in(ann, "tue", a)) == "409 not_open"
+    expect make_day("wed").status() == 201
+    for reply in [put_in(ann, "wed", a), ask_approval(a)] {
+      expect refusal(reply) == "409 not_pending"
+    }
+  })
+}
+
+test "a day with a clash stays down until that reset is out, and is named afresh" with scenarios {
+  with_server(() => {
+    Tuesday { a, b, .. } = set_up_tuesday()
+    cy = hire("cy")
+    c = propose_as(cy, [("c", "red V7"), ("d", "red V7")])
+    expect put_in(cy, "tue", c).status() == 204
+    expect refusal(approve_day("tue", [a, b])) == "409 day_changed"
+    expect refusal(approve_day("tue", [a, b, c])) == "409 same_color"
+    expect routes_shown() == old_wall and [a, b, c].all(id => status_of(id) == "pending")
+
+    expect head().post("/resets/{c}/reject", "").status() == 204
+    expect day_of(c) == "" and holder_of("c") == "cy" and holder_of("d") == "cy"
+    wrong_lists: List<List<Text>> = [[a, b, c], [a, c], [a, "nothing"], []]
+    for ids in wrong_lists { expect refusal(approve_day("tue", ids)) == "409 day_changed" }
+    expect approve_day("tue", [a, b, b]).status() == 400
+    expect head().post("/days/tue/approve", "\{}").status() == 400
+    expect approve_day("wed", [a, b]).status() == 404
+    expect approve_day("tue", [a, b]).status() == 204
+  })
+}
+
+test "a day is judged by the minimums at its approval, and only for its losses" with scenarios {
+  with_server(() => {
+    Tuesday { a, b, .. } = set_up_tuesday()
+    expect put_minimum("advanced", 0).status() == 200 and put_minimum("expert", 3).status() == 200
+    cy = hire("cy")
+    c = propose_as(cy, [("d", "")])
+    expect put_in(cy, "tue", c).status() == 204
+
+    expect put_minimum("advanced", 1).status() == 200
+    expect refusal(approve_day("tue", [a, b, c])) == "409 below_minimum"
+    expect take_out(cy, "tue", c).status() == 204
+    expect approve_day("tue", [a, b]).status() == 204
+    expect status_of(c) == "pending" and obstacle_of(c) == "below_minimum"
   })
 }

@@ -88,6 +88,12 @@ pub fn take_out(setter: TestClient, day: Str, id: Str) -> Reply {
   setter.delete("/days/{day}/resets/{id}")
 }
 
+pub fn naming(ids: List<Text>) -> Text { json.object().put("resets", ids).finish() }
+
+pub fn approve_day(name: Str, ids: List<Text>) -> Reply {
+  head().post("/days/{name}/approve", naming(ids))
+}
+
 pub fn resets_in(day: Str) -> List<Text> {
   json.decode<List<Text>>(head().get("/days/{day}").json_at("resets"))
 }

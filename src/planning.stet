@@ -125,7 +125,7 @@ fn put_claims(edit state: State, plan: Plan, held: Claim) {
   for line, _ in plan { state.claims.put(line, held) }
 }
 
-fn remove_claims(edit state: State, plan: Plan) {
+pub fn remove_claims(edit state: State, plan: Plan) {
   claim every line: Text {
     state.claims.row(line) == if plan.has(line) { none } else { (old state).claims.row(line) }
   }

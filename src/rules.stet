@@ -81,6 +81,8 @@ pub State is saved_state.Stored {
     tx.guard_rule("only its setter or the head setter moves a reset between days", own_resets)
     in_step = days_match_their_resets(before, after)
     tx.guard_rule("an open day holds only pending resets, and a cancelled one none", in_step)
+    whole_days = puts_up_whole_days(before, after)
+    tx.guard_rule("a day goes up with just the resets that it held", whole_days)
 
     if tx.skips_proof { return }
     proved require own_lines
@@ -100,6 +102,7 @@ pub State is saved_state.Stored {
     proved require if before.is_valid() { whole }
     proved require if before.is_valid() { staffed }
     proved require if before.is_valid() { in_step }
+    proved require if before.is_valid() { whole_days }
   }
 }
 
@@ -226,6 +229,16 @@ fn State.matches_its_day(self, reset: Reset) -> Bool {
     some(:approved) => reset.status == :approved
     some(:cancelled) | none => false
   }
+}
+
+// A day's resets share its status, so what's left is that none joins or leaves it on the way up.
+fn puts_up_whole_days(before: State, after: State) -> Bool {
+  after.resets.all_changes(before.resets, (_, old_reset, new_reset) => {
+    if old_reset?.day == new_reset?.day { return true }
+    if new_reset?.status == :approved { return false }
+    left = old_reset?.day else return true
+    after.days.get(left)?.status != :approved
+  })
 }
 
 // ## The wall

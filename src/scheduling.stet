@@ -2,7 +2,8 @@
 import error
 import server/saved_state { Tx }
 import ./planning
-import ./state { Day, head_role, Reset, State }
+import ./state { Day, head_role, Plan, Reset, State }
+import ./wall
 
 pub fn find(state: State, name: Str) -> Day {
   state.days.get(name) else fail error.not_found("there's no such day")
@@ -51,4 +52,37 @@ pub fn cancel(edit state: State, name: Str) {
   }
 
   state.days.put(name, Day { status: :cancelled })
+}
+
+// All of the day's resets as one plan. Pending resets never share a line, so none hides another.
+pub fn plan_of(state: State, name: Str) -> Plan {
+  var plan = Plan()
+  for id in state.resets_in(name) {
+    for line, route in planning.find(state, id).plan { plan[line] = route }
+  }
+
+  plan
+}
+
+// Puts all of the day's resets on the wall, and releases their lines. `named` is the ids of those
+// that the head setter looked over.
+pub fn approve(edit state: State, name: Str, named: [Text]) {
+  check_open(state, name)
+  ids = state.resets_in(name)
+  if Set.of(named) != Set.of(ids) {
+    fail error.conflict("those aren't exactly the day's resets", code: "day_changed")
+  }
+
+  if ids.is_empty() {
+    fail error.conflict("that day has no resets", code: "empty_day")
+  }
+
+  plan = plan_of(state, name)
+  wall.put_up(edit state, plan)
+  for id in ids {
+    state.resets.put(id, Reset { ..planning.find(state, id), status: :approved })
+  }
+
+  planning.remove_claims(edit state, plan)
+  state.days.put(name, Day { status: :approved })
 }

@@ -203,8 +203,38 @@ test "only its setter or the head setter moves a reset between days" {
 test "an open day holds only pending resets, and a cancelled one none" {
   rule = "an open day holds only pending resets, and a cancelled one none"
   expect broken_rule("ann", state => set_day(edit state, "open", each("mon", "wed"))) == rule
-  expect broken_rule("head", state => state.days.put("tue", Day { status: :cancelled })) == rule
+  decision = each(DayStatus.approved, DayStatus.cancelled)
+  expect broken_rule("head", state => state.days.put("tue", Day { status: decision })) == rule
   for status in [Status.approved, Status.rejected, Status.withdrawn] {
     expect broken_rule("head", state => set_status(edit state, "booked", status)) == rule
   }
+}
+
+// Approves Tuesday and its one reset, which leaves a bare line bare.
+fn approve_tuesday(edit state: State) {
+  set_status(edit state, "booked", :approved)
+  state.days.put("tue", Day { status: :approved })
+}
+
+test "a day goes up with just the resets that it held" {
+  rule = "a day goes up with just the resets that it held"
+  expect broken_rule("head", state => approve_tuesday(edit state)) == ""
+
+  // The reset goes up without its day, the day goes up without it, or another goes up with them.
+  expect broken_rule("head", state => {
+    set_status(edit state, "booked", :approved)
+    set_day(edit state, "booked", none)
+  }) == rule
+
+  expect broken_rule("head", state => {
+    set_day(edit state, "booked", none)
+    state.days.put("tue", Day { status: :approved })
+  }) == rule
+
+  expect broken_rule("head", state => {
+    approve_tuesday(edit state)
+    set_status(edit state, "open", :approved)
+    set_day(edit state, "open", "tue")
+    state.routes.put("a", Route { color: :green, grade: 1 })
+  }) == rule
 }
