@@ -20,9 +20,9 @@ fn set_up_crew(name: Str) -> Customer {
   expect put_in(setter, "{name}-done", done).status() == 204
   expect approve_day("{name}-done", [done]).status() == 204
   _ = put_minimum("beginner", 1)
-  _ = propose_as(setter, [(left, "red V1"), (right, "blue V4")])
   expect make_day("{name}-day").status() == 201
   expect put_in(setter, "{name}-day", propose_as(setter, [(late, "pink V9")])).status() == 204
+  _ = propose_as(setter, [(left, "red V1"), (right, "blue V4")])
   Customer {
     people: [head(), setter],
     refused: [
