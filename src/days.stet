@@ -7,6 +7,7 @@ import ./access
 import ./resets { PageSize }
 import ./scheduling
 import ./state { database, Day, DayStatus, Name, State }
+import ./wall { Preview }
 
 pub fn add_routes(edit router: http.Router<Text>) {
   router.read("GET /days", list)
@@ -33,11 +34,18 @@ fn list(_: SignedIn<Text>, request: Request, wanted: Wanted) -> SummaryPage {
   })
 }
 
-data DayView { name: Text, status: DayStatus, resets: List<Text> }
+data DayView { name: Text, status: DayStatus, resets: List<Text>, preview: Preview? }
 DayView is Json { writes_null = true }
 
 fn view(state: State, name: Str) -> DayView {
-  DayView { name, status: scheduling.find(state, name).status, resets: state.resets_in(name) }
+  status = scheduling.find(state, name).status
+  preview = if status == :open {
+    wall.preview(state, scheduling.plan_of(state, name))
+  } else {
+    none
+  }
+
+  DayView { name, status, resets: state.resets_in(name), preview }
 }
 
 fn show(_: SignedIn<Text>, request: Request, name: Name) -> DayView {

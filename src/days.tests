@@ -1,7 +1,7 @@
 import server/scenarios { kill, start, TestClient }
 import ./gym {
-  add_row, approve_day, ask_approval, cancel_day, day_of, head, hire, holder_of, make_day, named,
-  naming, routes_shown, obstacle_of, propose_as, put_in, put_minimum, refusal, reset_wall,
+  add_row, approve_day, ask_approval, cancel_day, day_of, head, hire, holder_of, join, make_day,
+  named, naming, routes_shown, obstacle_of, propose_as, put_in, put_minimum, refusal, reset_wall,
   resets_in, status_of, take_out, with_server,
 }
 
@@ -30,6 +30,24 @@ fn set_up_tuesday() -> Tuesday {
 
 fn names_in(page: scenarios.Reply) -> List<Text> {
   List.filled_by(page.int_at("days.size"), at => page.text_at("days.{at}.name"))
+}
+
+// Each is written as "a b red".
+fn clashes_in(day: Str) -> List<Text> {
+  shown = head().get("/days/{day}")
+  List.filled_by(shown.int_at("preview.clashes.size"), at => {
+    ["line", "other", "color"].map(field => shown.text_at("preview.clashes.{at}.{field}")).join(" ")
+  })
+}
+
+// Each band's count today and afterward, as in "2 to 1" or "2 to 1 blocks".
+fn bands_in(day: Str) -> List<Text> {
+  shown = head().get("/days/{day}")
+  List.filled_by(shown.int_at("preview.bands.size"), at => {
+    band = "preview.bands.{at}"
+    verdict = if shown.json_at("{band}.blocks") == "true" { " blocks" } else { "" }
+    "{shown.int_at("{band}.routes")} to {shown.int_at("{band}.after")}{verdict}"
+  })
 }
 
 test "days are listed by status, a page at a time, and a name is never reused" with scenarios {
@@ -66,7 +84,8 @@ test "only the head setter cancels a day, once and for good" with scenarios {
 
     kill()
     start([])
-    expect ann.get("/days/tue").text_at("status") == "cancelled"
+    expect ann.get("/days/tue").body
+      == `{"name":"tue","status":"cancelled","resets":[],"preview":null}`
     expect refusal(cancel_day("tue")) == "409 not_open"
   })
 }
@@ -97,6 +116,8 @@ test "a reset leaves its day when it's withdrawn, or its setter is removed" with
     Tuesday { ann, a, b, .. } = set_up_tuesday()
     expect head().delete("/setters/bo").status() == 204
     expect status_of(b) == "withdrawn" and day_of(b) == "" and resets_in("tue") == [a]
+    expect clashes_in("tue") == ["a b blue"]
+    expect bands_in("tue") == ["1 to 0 blocks", "2 to 3", "1 to 1", "0 to 0"]
     expect refusal(put_in(head(), "tue", b)) == "409 not_pending"
 
     expect ann.post("/resets/{a}/withdraw", "").status() == 204
@@ -131,7 +152,8 @@ test "a move is refused for its path, then its caller, then a closed day" with s
 test "resets that are refused alone go up together, and their day is then closed" with scenarios {
   with_server(() => {
     Tuesday { ann, a, b, .. } = set_up_tuesday()
-    expect resets_in("tue") == [a, b]
+    expect resets_in("tue") == [a, b] and clashes_in("tue") == []
+    expect bands_in("tue") == ["1 to 1", "2 to 2", "1 to 1", "0 to 0"]
     expect approve_day("tue", [b, a]).status() == 204
     expect routes_shown() == new_wall and holder_of("a") == "" and holder_of("b") == ""
     for id in [a, b] { expect status_of(id) == "approved" and day_of(id) == "tue" }
@@ -139,6 +161,7 @@ test "resets that are refused alone go up together, and their day is then closed
     kill()
     start([])
     expect ann.get("/days/tue").text_at("status") == "approved" and resets_in("tue") == [a, b]
+    expect ann.get("/days/tue").json_at("preview") == "null"
     expect names_in(ann.get("/days?status=approved")) == ["tue"]
     expect ann.get("/resets?status=approved").text_at("resets.1.day") == "tue"
     for reply in [approve_day("tue", [a, b]), cancel_day("tue"), take_out(ann, "tue", a)] {
@@ -160,6 +183,12 @@ test "a day with a clash stays down until that reset is out, and is named afresh
     cy = hire("cy")
     c = propose_as(cy, [("c", "red V7"), ("d", "red V7")])
     expect put_in(cy, "tue", c).status() == 204
+    expect clashes_in("tue") == ["b c red", "c d red"]
+    expect cy.get("/days/tue").int_at("preview.clash_count") == 2
+    expect bands_in("tue") == ["1 to 1", "2 to 1 blocks", "1 to 2", "0 to 0"]
+    expect cy.get("/days/tue").json_at("preview.bands.1")
+      == `{"name":"intermediate","minimum":2,"routes":2,"after":1,"blocks":true}`
+
     expect refusal(approve_day("tue", [a, b])) == "409 day_changed"
     expect refusal(approve_day("tue", [a, b, c])) == "409 same_color"
     expect routes_shown() == old_wall and [a, b, c].all(id => status_of(id) == "pending")
@@ -182,11 +211,33 @@ test "a day is judged by the minimums at its approval, and only for its losses" 
     cy = hire("cy")
     c = propose_as(cy, [("d", "")])
     expect put_in(cy, "tue", c).status() == 204
+    expect bands_in("tue") == ["1 to 1", "2 to 2", "1 to 0", "0 to 0"]
 
     expect put_minimum("advanced", 1).status() == 200
+    expect bands_in("tue") == ["1 to 1", "2 to 2", "1 to 0 blocks", "0 to 0"]
     expect refusal(approve_day("tue", [a, b, c])) == "409 below_minimum"
     expect take_out(cy, "tue", c).status() == 204
     expect approve_day("tue", [a, b]).status() == 204
     expect status_of(c) == "pending" and obstacle_of(c) == "below_minimum"
+  })
+}
+
+test "a preview has the first 200 clashes by name, once each, and counts them all" with scenarios {
+  with_server(() => {
+    // These 21 lines all border each other, and aren't added or linked in the order of their names.
+    names = "z a_ a9 a10 a- a 9 10 _ - y x w v u t s r q p o".words().map(word => Text(word))
+    var pairs = List<(Text, Text)>()
+    for at, name in names {
+      add_row([name])
+      for other in names[..at] {
+        expect join(name, other).status() == 204
+        pairs.push(if name < other { (name, other) } else { (other, name) })
+      }
+    }
+
+    id = propose_as(head(), names.map(name => (name[..], "red V1")))
+    expect make_day("tue").status() == 201 and put_in(head(), "tue", id).status() == 204
+    expect head().get("/days/tue").int_at("preview.clash_count") == 210
+    expect clashes_in("tue") == pairs.sorted()[..200].map(((line, other)) => "{line} {other} red")
   })
 }

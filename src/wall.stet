@@ -1,5 +1,5 @@
 // Putting a plan up on the wall, and what stops one from going up.
-part soundness
+part preview, soundness
 
 import error
 import ./grades { Band }
@@ -110,8 +110,8 @@ fn check_minimums(before: State, after: State) {
   claim succeeds == drops_no_band(before, after)
 
   for band in Band.all {
-    (count, minimum) = (after.route_count(band), before.minimum(band))
-    if count < minimum and count < before.route_count(band) {
+    if is_blocking(before, after, band) {
+      (count, minimum) = (after.route_count(band), before.minimum(band))
       fail refusals.conflict(
         "below_minimum",
         `{band} routes would drop to {count}, and the minimum is {minimum}`,
@@ -119,6 +119,12 @@ fn check_minimums(before: State, after: State) {
       )
     }
   }
+}
+
+// A band that's already short blocks only a loss.
+fn is_blocking(before: State, after: State, band: Band) -> Bool {
+  count = after.route_count(band)
+  count < before.minimum(band) and count < before.route_count(band)
 }
 
 pub fn same_color(line: Str, other: Str) -> error.Error {
