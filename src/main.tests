@@ -3,14 +3,15 @@ import json { Json }
 import tasks
 import server/scenarios { anonymous, as_user, kill, Reply, run_command, start, TestClient }
 import ./gym {
-  add_row, ask_approval, bearer_of, claim_as, head, hire, holder_of, join, named, plan_of,
-  propose_as, put_minimum, refusal, reset_wall, routes_shown, status_of, with_server,
+  add_row, approve_day, ask_approval, bearer_of, cancel_day, make_day, put_in, take_out, claim_as,
+  head, hire, holder_of, join, named, plan_of, propose_as, put_minimum, refusal, reset_wall,
+  routes_shown, status_of, with_server,
 }
-import ./model { Changes, Climb, count_in, Level, Model, Obstacle, Spot, Who }
+import ./model { Changes, Climb, count_in, is_clash, Level, Model, Obstacle, Spot, Who }
 
 type Few = Int where 0 <= it <= 3
 
-// A `Few` that picks a reset counts back from the latest.
+// A `Few` that picks a reset or a day counts back from the latest.
 type Step =
   | add_setter(Who)
   | remove_setter(Who, is_added_again: Bool)
@@ -25,10 +26,16 @@ type Step =
   | approve(Few)
   | reject(Few)
   | withdraw(Who, Few)
+  | add_day(is_new: Bool)
+  | put_in(Who, day: Few, reset: Few)
+  | take_out(Who, day: Few, reset: Few)
+  | gather
+  | cancel_day(Few)
+  | approve_day(Few, misnamed: Few?)
   | crash
 
 // A start costs more than a step, and a short run seldom gets as far as a refused approval.
-type Steps = [Step; 200]
+type Steps = [Step; 280]
 
 // The model, and what the test needs to make the same calls on the server. A setter who is removed
 // goes on calling with their old token.
@@ -82,6 +89,22 @@ fn Twin.take_step(edit self, step: Step) {
       reply = @clients[Int(who)].post("/resets/{@ids[at]}/withdraw", "")
       expect_answer(reply, @model.withdraw(who, at))
     }
+    :add_day(is_new) => {
+      day = if is_new { @model.days.size } else { 0 }
+      expect_answer(make_day(day_name(day)), @model.add_day(day))
+    }
+    :put_in(who, day, back) => if @pick(back) is some(at) { @book(who, @pick_day(day), at) }
+    :take_out(who, day_back, back) => if @pick(back) is some(at) {
+      day = @pick_day(day_back)
+      reply = take_out(@clients[Int(who)], day_name(day), @ids[at])
+      expect_answer(reply, @model.take_out(who, day, at))
+    }
+    :gather => @gather()
+    :cancel_day(back) => {
+      day = @pick_day(back)
+      expect_answer(cancel_day(day_name(day)), @model.cancel_day(day))
+    }
+    :approve_day(back, misnamed) => @ask_day_approval(@pick_day(back), misnamed)
     :crash => {
       kill()
       start([])
@@ -91,6 +114,36 @@ fn Twin.take_step(edit self, step: Step) {
 
 fn Twin.pick(self, back: Few) -> Int? {
   if @ids.is_empty() { none } else { @ids.size - 1 - back % @ids.size }
+}
+
+// A run opens with a day, so there's always one to pick. The latest is the likeliest to be open.
+fn Twin.pick_day(self, back: Few) -> Int { @model.days.size - 1 - back / 2 % @model.days.size }
+
+fn day_name(day: Int) -> Text { "day-{day.zero_pad(3)}" }
+
+fn Twin.book(edit self, who: Who, day: Int, at: Int) {
+  expect_answer(put_in(@clients[Int(who)], day_name(day), @ids[at]), @model.put_in(who, day, at))
+}
+
+// Has every pending reset put in an open day, since single steps seldom get several into one.
+fn Twin.gather(edit self) {
+  if @model.days[@pick_day(0)].status != "open" { @take_step(:add_day(true)) }
+  for at in reverse 0..@ids.size {
+    if @model.proposals[at].status == "pending" { @book(:head, @pick_day(0), at) }
+  }
+}
+
+// A misnamed day's list leaves a reset out, or has one more, which may be a repeat.
+fn Twin.ask_day_approval(edit self, day: Int, misnamed: Few?) {
+  var listed = @model.days[day].resets.keys()
+  if misnamed == 3 {
+    _ = listed.pop()
+  } else if misnamed is some(back) and @pick(back) is some(at) {
+    listed.push(at)
+  }
+
+  reply = approve_day(day_name(day), listed.map(at => @ids[at]))
+  expect_answer(reply, @model.approve_day(day, listed))
 }
 
 fn Twin.claim_and_propose(edit self, who: Who, changes: Changes) {
@@ -137,9 +190,16 @@ fn expect_same_setters(gym: Model) {
   expect json.decode<List<Text>>(head().get("/setters").json_at("setters")) == names
 }
 
-data ListedReset is Json { id: Text, setter: Text }
+data ListedReset is Json { id: Text, setter: Text, day: Text? }
 
-data ShownReset is Json { status: Text, lines: Map<Text, ShownRoute?>, obstacle: Obstacle? }
+data ShownReset is Json {
+  status: Text,
+  day: Text?,
+  lines: Map<Text, ShownRoute?>,
+  obstacle: Obstacle?,
+}
+
+fn Twin.day_shown(self, at: Int) -> Text? { @model.day_of(at).map(day => day_name(day)) }
 
 fn Twin.expect_same_reset(self, at: Int) {
   proposal = @model.proposals[at]
@@ -148,7 +208,15 @@ fn Twin.expect_same_reset(self, at: Int) {
   expect shown.lines
     == Map.of_pairs(proposal.changes.map((spot, climb) => ("{spot}", route_for(climb))))
 
-  obstacles = if proposal.status == "pending" { @model.obstacles(proposal.changes) } else { [] }
+  expect shown.day == @day_shown(at)
+  obstacles: List<Obstacle> = if proposal.status != "pending" {
+    []
+  } else if @day_shown(at) is some(day) {
+    [Obstacle { error: "in_day", message: "that reset is in the open day {day}" }]
+  } else {
+    @model.obstacles(proposal.changes)
+  }
+
   expect shown.obstacle?.error == obstacles.first()?.error
   if shown.obstacle is some(obstacle) { expect obstacles.has(obstacle) }
 }
@@ -158,7 +226,7 @@ fn Twin.expect_same_resets(self, status: Str) {
   for at, proposal in @model.proposals {
     if proposal.status == status {
       @expect_same_reset(at)
-      listed.push(ListedReset { id: @ids[at], setter: "{proposal.who}" })
+      listed.push(ListedReset { id: @ids[at], setter: "{proposal.who}", day: @day_shown(at) })
     }
   }
 
@@ -166,7 +234,48 @@ fn Twin.expect_same_resets(self, status: Str) {
   expect json.decode<List<ListedReset>>(reply.json_at("resets")) == listed
 }
 
-// A run starts with two setters, a row of lines, and routes on two of them.
+data ShownClash is Json { line: Text, other: Text, color: Text }
+data ShownOutlook is Json { name: Text, minimum: Int, routes: Int, after: Int, blocks: Bool }
+data ShownPreview is Json { clashes: List<ShownClash>, clash_count: Int, bands: List<ShownOutlook> }
+data ShownDay is Json { name: Text, status: Text, resets: List<Text>, preview: ShownPreview? }
+data ListedDay is Json { name: Text, status: Text }
+
+fn preview_for(gym: Model, changes: Changes) -> ShownPreview {
+  wall = gym.wall_after(changes)
+  var clashes = List<ShownClash>()
+  for at, left in Spot.all {
+    for right in Spot.all[at + 1..] {
+      if gym.links.has((left, right)) and is_clash(wall, left, right) {
+        clashes.push(ShownClash { line: left.name, other: right.name, color: wall[left].hue.name })
+      }
+    }
+  }
+
+  bands = Level.all.map(level => {
+    (minimum, routes, after) =
+      (gym.minimum(level), count_in(gym.wall, level), count_in(wall, level))
+    ShownOutlook { name: level.name, minimum, routes, after, blocks: after < min(routes, minimum) }
+  })
+
+  ShownPreview { clash_count: clashes.size, clashes, bands }
+}
+
+fn Twin.expect_same_days(self, status: Str) {
+  var listed = List<ListedDay>()
+  for day, session in @model.days {
+    if session.status != status { continue }
+    (name, held) = (day_name(day), session.resets.keys().sorted())
+    preview = if status == "open" { preview_for(@model, @model.changes_in(held)) } else { none }
+    expect json.decode<ShownDay>(head().get("/days/{name}").body)
+      == ShownDay { name, status, resets: held.map(at => @ids[at]), preview }
+    listed.push(ListedDay { name, status })
+  }
+
+  reply = head().get("/days?status={status}&limit=200")
+  expect json.decode<List<ListedDay>>(reply.json_at("days")) == listed
+}
+
+// A run starts with two setters, a row of lines, routes on two of them, and a day.
 fn opening_steps() -> List<Step> {
   first = Climb { hue: :red, level: :beginner, is_hard: true }
   second = Climb { hue: :blue, level: :intermediate }
@@ -179,6 +288,7 @@ fn opening_steps() -> List<Step> {
     :propose(:ann, :a, first, :c, second),
     :approve(0),
     :set_minimum(:beginner, 1),
+    :add_day(true),
   ]
 }
 
@@ -191,9 +301,11 @@ test "the server agrees with a plain model of the gym" (steps: Steps) with scena
       expect_same_wall(twin.model)
       expect_same_setters(twin.model)
       twin.expect_same_resets("pending")
+      twin.expect_same_days("open")
     }
 
     for status in ["approved", "rejected", "withdrawn"] { twin.expect_same_resets(status) }
+    for status in ["approved", "cancelled"] { twin.expect_same_days(status) }
   })
 }
 

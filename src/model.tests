@@ -1,5 +1,5 @@
 // A plain model of the gym, which main.tests compares with the server. It's written from SPEC.md,
-// README.md and NOTES.md, with none of the server's code.
+// README.md, NOTES.md and the tickets, with none of the server's code.
 //
 // Each action returns what the server should answer, as in "204" or "409 same_color".
 import json { Json }
@@ -26,6 +26,9 @@ pub fn Climb.grade(self) -> Int {
 pub type Changes = Map<Spot, Climb?>
 pub data Proposal { who: Who, changes: Changes, status: Text = "pending" }
 
+// `resets` are positions in the model's proposals.
+pub data Session { status: Text = "open", resets: Set<Int> = Set() }
+
 pub data Model {
   hired: Set<Who> = Set(),
   spots: Set<Spot> = Set(),
@@ -34,6 +37,7 @@ pub data Model {
   holders: Map<Spot, Who> = Map(),
   minimums: Map<Level, Int> = Map(),
   proposals: List<Proposal> = [],
+  days: List<Session> = [],
 }
 
 // ## Setters
@@ -50,8 +54,8 @@ pub fn Model.remove_setter(edit self, who: Who) -> Text {
   if not @hired.has(who) { return "404 not_found" }
   @hired.retain(other => other != who)
   @holders.retain((_, holder) => holder != who)
-  for edit proposal in @proposals {
-    if proposal.who == who and proposal.status == "pending" { proposal.status = "withdrawn" }
+  for at in 0..@proposals.size {
+    if @proposals[at].who == who { _ = @set_aside(at, "withdrawn") }
   }
 
   "204"
@@ -87,7 +91,7 @@ pub fn Model.unlink(edit self, left: Spot, right: Spot) -> Text {
   "204"
 }
 
-fn is_clash(wall: Map<Spot, Climb>, left: Spot, right: Spot) -> Bool {
+pub fn is_clash(wall: Map<Spot, Climb>, left: Spot, right: Spot) -> Bool {
   wall.has(left) and wall.get(left)?.hue == wall.get(right)?.hue
 }
 
@@ -151,16 +155,26 @@ pub fn Model.reject(edit self, at: Int) -> Text { @set_aside(at, "rejected") }
 fn Model.set_aside(edit self, at: Int, status: Str) -> Text {
   if @proposals[at].status != "pending" { return "409 not_pending" }
   @proposals[at].status = status
+  for edit day in @days { day.resets.retain(other => other != at) }
   "204"
 }
 
 pub fn Model.approve(edit self, at: Int) -> Text {
   if @proposals[at].status != "pending" { return "409 not_pending" }
-  changes = copy @proposals[at].changes
+  if @day_of(at) is not none { return "409 in_day" }
+  @put_up([at])
+}
+
+pub fn Model.changes_in(self, resets: [Int]) -> Changes {
+  Map.of_pairs(resets.flat_map(at => @proposals[at].changes.map((spot, climb) => (spot, climb))))
+}
+
+fn Model.put_up(edit self, resets: [Int]) -> Text {
+  changes = @changes_in(resets)
   if @obstacles(changes).first() is some(obstacle) { return "409 {obstacle.error}" }
   @wall = @wall_after(changes)
   @holders.retain((spot, _) => not changes.has(spot))
-  @proposals[at].status = "approved"
+  for at in resets { @proposals[at].status = "approved" }
   "204"
 }
 
@@ -188,7 +202,7 @@ pub fn Model.obstacles(self, changes: Changes) -> List<Obstacle> {
   found
 }
 
-fn Model.wall_after(self, changes: Changes) -> Map<Spot, Climb> {
+pub fn Model.wall_after(self, changes: Changes) -> Map<Spot, Climb> {
   var wall = copy @wall
   wall.retain((spot, _) => not changes.has(spot))
   for spot, change in changes {
@@ -196,4 +210,53 @@ fn Model.wall_after(self, changes: Changes) -> Map<Spot, Climb> {
   }
 
   wall
+}
+
+// ## Days
+
+// A day is known by its position. Asking for the one after the last makes it.
+pub fn Model.add_day(edit self, day: Int) -> Text {
+  if day < @days.size { return "409 name_taken" }
+  @days.push(Session {})
+  "201"
+}
+
+pub fn Model.day_of(self, at: Int) -> Int? { @days.find_where(day => day.resets.has(at)) }
+
+fn Model.refuse_move(self, who: Who, day: Int, at: Int) -> Text? {
+  if not @is_setter(who) { return "401 bad_key" }
+  if who != :head and who != @proposals[at].who { return "403 not_yours" }
+  if @days[day].status != "open" { return "409 not_open" }
+  none
+}
+
+pub fn Model.put_in(edit self, who: Who, day: Int, at: Int) -> Text {
+  if @refuse_move(who, day, at) is some(answer) { return answer }
+  if @proposals[at].status != "pending" { return "409 not_pending" }
+  if @day_of(at) is some(other) and other != day { return "409 in_day" }
+  @days[day].resets.add(at)
+  "204"
+}
+
+pub fn Model.take_out(edit self, who: Who, day: Int, at: Int) -> Text {
+  if @refuse_move(who, day, at) is some(answer) { return answer }
+  if not @days[day].resets.has(at) { return "404 not_found" }
+  @days[day].resets.retain(other => other != at)
+  "204"
+}
+
+pub fn Model.cancel_day(edit self, day: Int) -> Text {
+  if @days[day].status != "open" { return "409 not_open" }
+  @days[day] = Session { status: "cancelled" }
+  "204"
+}
+
+pub fn Model.approve_day(edit self, day: Int, named: [Int]) -> Text {
+  if named.any(at => named.count(other => other == at) > 1) { return "400 bad_request" }
+  if @days[day].status != "open" { return "409 not_open" }
+  if named.sorted() != @days[day].resets.keys().sorted() { return "409 day_changed" }
+  if named.is_empty() { return "409 empty_day" }
+  answer = @put_up(named)
+  if answer == "204" { @days[day].status = "approved" }
+  answer
 }
