@@ -1,3 +1,4 @@
+import tasks
 import server/scenarios { kill, start, TestClient }
 import ./gym {
   add_row, approve_day, ask_approval, cancel_day, day_of, head, hire, holder_of, join, make_day,
@@ -239,5 +240,108 @@ test "a preview has the first 200 clashes by name, once each, and counts them al
     expect make_day("tue").status() == 201 and put_in(head(), "tue", id).status() == 204
     expect head().get("/days/tue").int_at("preview.clash_count") == 210
     expect clashes_in("tue") == pairs.sorted()[..200].map(((line, other)) => "{line} {other} red")
+  })
+}
+
+test "a repeated write to a day gets its first reply, and isn't done again" with scenarios {
+  with_server(() => {
+    Tuesday { ann, a, b, .. } = set_up_tuesday()
+    (remover, adder) = (keyed(ann, "out"), keyed(ann, "in"))
+    expect take_out(remover, "tue", a).status() == 204
+    expect put_in(adder, "tue", a).status() == 204
+    expect take_out(remover, "tue", a).status() == 204 and resets_in("tue") == [a, b]
+    expect take_out(ann, "tue", a).status() == 204
+    expect put_in(adder, "tue", a).status() == 204 and resets_in("tue") == [b]
+    expect put_in(ann, "tue", a).status() == 204
+
+    for _ in 0..2 {
+      expect keyed(head(), "make").post("/days", named("wed")).text_at("status") == "open"
+      expect keyed(head(), "cancel").post("/days/wed/cancel", "").status() == 204
+      expect keyed(head(), "approve").post("/days/tue/approve", naming([a, b])).status() == 204
+    }
+
+    expect refusal(keyed(head(), "make").post("/days", named("thu"))) == "409 key_reused"
+  })
+}
+
+fn keyed(client: TestClient, key: Str) -> TestClient { client.with_header("idempotency-key", key) }
+
+// This runs many times, each with a different crash, power loss, full disk or failed sync.
+test "whatever fails, a day is all up or all down, and an acknowledged one is up" with scenarios {
+  set_time_limit(5m)
+  with_server(() => {
+    Tuesday { a, b, .. } = set_up_tuesday()
+    retrier = keyed(head(), "approval")
+    reply = simulate(() => retrier.post("/days/tue/approve", naming([a, b])))
+
+    status = head().get("/days/tue").text_at("status")
+    expect resets_in("tue") == [a, b]
+    if reply.end is :status(204) or status == "approved" {
+      expect status == "approved" and [a, b].all(id => status_of(id) == "approved")
+      expect routes_shown() == new_wall and holder_of("a") == "" and holder_of("b") == ""
+    } else {
+      expect status == "open" and [a, b].all(id => status_of(id) == "pending")
+      expect routes_shown() == old_wall and holder_of("a") == "ann" and holder_of("b") == "bo"
+    }
+
+    expect retrier.post("/days/tue/approve", naming([a, b])).status() == 204
+    expect routes_shown() == new_wall
+  })
+}
+
+fn answer_in(reply: scenarios.Reply) -> Text {
+  if reply.status() == 204 { "204" } else { refusal(reply) }
+}
+
+test "a reset that's slipped in during an approval doesn't go up unseen" with scenarios {
+  with_server(() => {
+    Tuesday { ann, a, b, .. } = set_up_tuesday()
+    late = propose_as(ann, [("d", "pink V8")])
+    seen = simulate(only: [], () => tasks.map_index(2, i => {
+      answer_in(if i == 0 { approve_day("tue", [a, b]) } else { put_in(ann, "tue", late) })
+    }))
+
+    expect status_of(late) == "pending"
+    if seen[0] == "204" {
+      expect seen[1] == "409 not_open" and routes_shown() == new_wall and day_of(late) == ""
+    } else {
+      expect seen == ["409 day_changed", "204"] and routes_shown() == old_wall
+    }
+  })
+}
+
+test "a day's approval races a withdrawal, and a reader sees the old wall or the new"
+    with scenarios {
+  with_server(() => {
+    Tuesday { bo, a, b, .. } = set_up_tuesday()
+    (before, after) = (old_wall.join(","), new_wall.join(","))
+    seen = simulate(only: [], () => tasks.map_index(3, i => match i {
+      0 => answer_in(approve_day("tue", [a, b]))
+      1 => answer_in(bo.post("/resets/{b}/withdraw", ""))
+      else => routes_shown().join(",")
+    }))
+
+    if status_of(a) == "approved" {
+      expect seen == ["204", "409 not_pending", before] or seen == ["204", "409 not_pending", after]
+      expect routes_shown() == new_wall
+    } else {
+      expect seen == ["409 day_changed", "204", before] and routes_shown() == old_wall
+    }
+  })
+}
+
+test "a reset that's put in two days at once ends up in one" with scenarios {
+  with_server(() => {
+    ann = hire("ann")
+    add_row(["a"])
+    id = propose_as(ann, [("a", "red V1")])
+    names = ["mon", "tue"]
+    for name in names { expect make_day(name).status() == 201 }
+    seen = simulate(only: [], () => tasks.map_index(2, i => {
+      answer_in(put_in(if i == 0 { ann } else { head() }, names[i], id))
+    }))
+
+    expect seen.sorted() == ["204", "409 in_day"]
+    for i, name in names { expect resets_in(name).has(id) == (seen[i] == "204") }
   })
 }

@@ -190,6 +190,16 @@ fn expect_same_setters(gym: Model) {
   expect json.decode<List<Text>>(head().get("/setters").json_at("setters")) == names
 }
 
+fn all_pages<T: Json + Owned>(list: Str, status: Str) -> List<T> {
+  var items = List<T>(), from = ""
+  loop {
+    page = head().get("/{list}?status={status}&limit=200&from={from}")
+    items.append(json.decode<List<T>>(page.json_at(list)))
+    if page.json_at("next") == "null" { return items }
+    from = page.text_at("next")
+  }
+}
+
 data ListedReset is Json { id: Text, setter: Text, day: Text? }
 
 data ShownReset is Json {
@@ -230,8 +240,7 @@ fn Twin.expect_same_resets(self, status: Str) {
     }
   }
 
-  reply = head().get("/resets?status={status}&limit=200")
-  expect json.decode<List<ListedReset>>(reply.json_at("resets")) == listed
+  expect all_pages<ListedReset>("resets", status) == listed
 }
 
 data ShownClash is Json { line: Text, other: Text, color: Text }
@@ -271,8 +280,7 @@ fn Twin.expect_same_days(self, status: Str) {
     listed.push(ListedDay { name, status })
   }
 
-  reply = head().get("/days?status={status}&limit=200")
-  expect json.decode<List<ListedDay>>(reply.json_at("days")) == listed
+  expect all_pages<ListedDay>("days", status) == listed
 }
 
 // A run starts with two setters, a row of lines, routes on two of them, and a day.

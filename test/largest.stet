@@ -1,6 +1,6 @@
 // Runs the built server on the largest gym that it allows: 2,000 lines with the longest names, 32
-// neighbors each, and resets of the whole wall. It also sends the largest body, and reuses the name
-// of a setter who had the most idempotency keys.
+// neighbors each, resets of the whole wall, and days with a reset for every line. It also sends the
+// largest bodies, and reuses the name of a setter who had the most idempotency keys.
 import error
 import exec
 import json { Json }
@@ -21,6 +21,10 @@ data NewReset is Json { lines: Map<Text, Route?> }
 data Proposed is Json { id: Text }
 data Line is Json { name: Text, neighbors: List<Text>, route: Route?, claimed_by: Text? }
 data Wall is Json { lines: List<Line> }
+data Approval is Json { resets: List<Text> }
+data Clash is Json { line: Text, other: Text }
+data Preview is Json { clashes: List<Clash>, clash_count: Int }
+data Day is Json { status: Text, resets: List<Text>, preview: Preview? }
 
 // Starts the server, and waits until it says that it's ready.
 fn start() -> exec.Child {
@@ -74,9 +78,18 @@ fn send_largest_body(setter: web.Client) {
   if post(setter, "/resets", body + " ") != 413 { panic("too large a body was read") }
 }
 
-fn lay_out_wall(head: web.Client) {
+fn add_lines(head: web.Client) {
   for_each_line(line => if add_line(head, name_of(line)) != 201 { panic("a line was refused") })
   if add_line(head, "extra") != 409 { panic("the gym took too many lines") }
+}
+
+fn link_in_a_row(head: web.Client) {
+  in_parallel(line_count - 1, line => {
+    send(head, "PUT", "/lines/{name_of(line)}/neighbors/{name_of(line + 1)}")
+  })
+}
+
+fn link_fully(head: web.Client) {
   for_each_line(line => {
     for step in 0..neighbors_each_side {
       send(head, "PUT", "/lines/{name_of(line)}/neighbors/{name_of(line + 2 * step + 1)}")
@@ -92,6 +105,62 @@ fn propose_all(setter: web.Client, colors: [Str]) -> Text {
     line => (name_of(line), some(route_on(line, colors))),
   )
   setter.post_json<Proposed>("/resets", json.encode(NewReset { lines })).id
+}
+
+// Makes a day in which each line has its own reset.
+fn fill_day(head: web.Client, setter: web.Client, day: Str, colors: [Str]) -> Day {
+  _ = head.post_json<Day>("/days", json.encode(Named { name: day }))
+  for_each_line(line => {
+    send(setter, "PUT", "/lines/{name_of(line)}/claim")
+    lines = Map.of_pairs([(name_of(line), some(route_on(line, colors)))])
+    id = setter.post_json<Proposed>("/resets", json.encode(NewReset { lines })).id
+    send(setter, "PUT", "/days/{day}/resets/{id}")
+  })
+
+  shown = head.get_json<Day>("/days/{day}")
+  if shown.resets.size != line_count { panic("a day lost resets") }
+  shown
+}
+
+fn approve_day(head: web.Client, day: Str, resets: List<Text>) -> Int {
+  post(head, "/days/{day}/approve", json.encode(Approval { resets }))
+}
+
+// Every pair of neighbors clashes. The day is left open.
+fn try_red_day(head: web.Client, setter: web.Client, day: Str, pair_count: Int) {
+  shown = fill_day(head, setter, day, ["red", "red"])
+  preview = shown.preview else panic("an open day has no preview")
+  if preview.clash_count != pair_count or preview.clashes.size != 200 { panic("wrong clashes") }
+  if preview.clashes[0] != (Clash { line: name_of(0), other: name_of(1) }) { panic("wrong order") }
+  if approve_day(head, day, shown.resets) != 409 { panic("a day of clashes wasn't refused") }
+}
+
+fn put_up_day(head: web.Client, setter: web.Client, day: Str, colors: [Str]) {
+  shown = fill_day(head, setter, day, colors)
+  if shown.preview?.clash_count != 0 { panic("a sound day shows a clash") }
+  if approve_day(head, day, shown.resets.reversed()) != 204 { panic("a sound day was refused") }
+  for at, line in head.get_json<Wall>("/lines").lines {
+    if line.route != route_on(at, colors) { panic("a day's route isn't up") }
+    if line.claimed_by is not none { panic("a day's line is still claimed") }
+  }
+}
+
+// The lines are bare, and stand in a row.
+fn run_first_days(head: web.Client, url: Url) {
+  try_red_day(head, hire(head, url, "cy"), "mon", line_count - 1)
+  send(head, "DELETE", "/setters/cy")
+  if not head.get_json<Day>("/days/mon").resets.is_empty() { panic("withdrawn resets stayed in") }
+  put_up_day(head, head, "tue", ["red", "blue"])
+}
+
+// The lines have routes, and all the neighbors that they may.
+fn run_largest_days(head: web.Client, url: Url) {
+  try_red_day(head, hire(head, url, "cy"), "wed", line_count * neighbors_each_side)
+  most_ids = List.filled_by(154_000, id => id.to_radix(36))
+  if approve_day(head, "wed", most_ids) != 409 { panic("the longest list of ids wasn't read") }
+  send(head, "POST", "/days/wed/cancel")
+  send(head, "DELETE", "/setters/cy")
+  put_up_day(head, head, "thu", ["blue", "red"])
 }
 
 fn send_with_key(client: web.Client, method: Literal, path: Url, key: Str) {
@@ -125,7 +194,11 @@ fn main() {
   head = web.Client { site: web.site(url), auth: web.bearer_from_secret("{head_token}", url) }
   ann = hire(head, url, "ann")
 
-  lay_out_wall(head)
+  add_lines(head)
+  link_in_a_row(head)
+  run_first_days(head, url)
+  link_fully(head)
+  run_largest_days(head, url)
   send_largest_body(ann)
   reuse_busiest_name(head, url)
 
@@ -151,6 +224,9 @@ fn main() {
     if line.route != route_on(at, ["yellow", "purple"]) { panic("a route is wrong") }
     if line.claimed_by is not none { panic("a removed setter still has a claim") }
   }
+
+  day = head.get_json<Day>("/days/thu")
+  if day.status != "approved" or day.resets.size != line_count { panic("a day is lost") }
 
   if exec.stop(server, :term, 10s) is not :exited(0) { panic("the server didn't stop cleanly") }
 }
