@@ -2,11 +2,12 @@
 import error
 import json { Json }
 import server/http { Created, Reply, Request, Response, SignedIn, Staff }
+import server/saved_state { Tx }
 import server/verbs { Verbs }
 import ./access
 import ./resets { PageSize }
-import ./scheduling
-import ./state { database, Day, DayStatus, Name, State }
+import ./scheduling { is_in, is_open }
+import ./state { database, Day, DayStatus, head_role, Name, State }
 import ./wall { Preview }
 
 pub fn add_routes(edit router: http.Router<Text>) {
@@ -38,6 +39,16 @@ data DayView { name: Text, status: DayStatus, resets: List<Text>, preview: Previ
 DayView is Json { writes_null = true }
 
 fn view(state: State, name: Str) -> DayView {
+  // With the claim on `approve`, this says that the preview tells the truth.
+  claim if succeeds { (result.preview is not none) == is_open(state, name) }
+  claim if succeeds and state.is_valid() and result.preview is some(shown) {
+    shown.is_clear() == wall.is_sound(state, scheduling.plan_of(state, name))
+  }
+
+  claim if succeeds {
+    every id: Text { result.resets.has(id) == is_in(state, name, id) }
+  }
+
   status = scheduling.find(state, name).status
   preview = if status == :open {
     wall.preview(state, scheduling.plan_of(state, name))
@@ -56,6 +67,8 @@ data NewDay is Json { name: Name }
 
 fn add(caller: Staff<Text>, request: Request, new: NewDay) -> Response {
   database.write(request, caller, (state, tx) => {
+    claim succeeds == (tx.role == head_role and (old state).days.row(new.name) is none)
+    claim if succeeds { is_open(state, new.name) }
     claim state.has_same_minimums(old state) and state.has_same_links(old state)
 
     access.require_head(tx)
@@ -68,8 +81,22 @@ fn add(caller: Staff<Text>, request: Request, new: NewDay) -> Response {
   })
 }
 
+spec fn can_move(state: State, tx: Tx, name: Str, id: Str) -> Bool {
+  is_open(state, name)
+    and state.resets.row(id) is some(reset)
+    and (reset.setter == tx.user_id or tx.role == head_role)
+}
+
 fn put_reset(caller: SignedIn<Text>, request: Request, name: Name, id: Str) -> Response {
   database.write(request, caller, (state, tx) => {
+    claim succeeds
+      == (can_move(old state, tx, name, id)
+        and (old state).resets.row(id) is some(reset)
+        and reset.status == :pending
+        and (reset.day is none or reset.day == name))
+    claim if succeeds { is_in(state, name, id) }
+    claim state.resets.differs_only_at((old state).resets, id)
+
     scheduling.put_in(edit state, tx, name, id)
     http.empty(204)
   })
@@ -77,6 +104,16 @@ fn put_reset(caller: SignedIn<Text>, request: Request, name: Name, id: Str) -> R
 
 fn delete_reset(caller: SignedIn<Text>, request: Request, name: Name, id: Str) -> Response {
   database.write(request, caller, (state, tx) => {
+    claim if (old state).is_valid() {
+      succeeds == (can_move(old state, tx, name, id) and is_in(old state, name, id))
+    }
+
+    claim if succeeds {
+      state.resets.row(id) is some(reset) and reset.status == :pending and reset.day is none
+    }
+
+    claim state.resets.differs_only_at((old state).resets, id)
+
     scheduling.take_out(edit state, tx, name, id)
     http.empty(204)
   })
@@ -84,6 +121,12 @@ fn delete_reset(caller: SignedIn<Text>, request: Request, name: Name, id: Str) -
 
 fn cancel(caller: Staff<Text>, request: Request, name: Name) -> Response {
   database.write(request, caller, (state, tx) => {
+    claim succeeds == (tx.role == head_role and is_open(old state, name))
+    claim if succeeds { state.days.row(name)?.status == :cancelled }
+    claim every id: Text {
+      state.resets.row(id)?.status == (old state).resets.row(id)?.status
+    }
+
     claim state.has_same_minimums(old state) and state.has_same_links(old state)
 
     access.require_head(tx)
@@ -97,6 +140,24 @@ data Approval is Json { resets: DistinctIds }
 
 fn approve(caller: Staff<Text>, request: Request, name: Name, approval: Approval) -> Response {
   database.write(request, caller, (state, tx) => {
+    claim if (old state).is_valid() {
+      succeeds
+        == (tx.role == head_role
+          and scheduling.is_ready(old state, name, approval.resets)
+          and wall.is_sound(old state, scheduling.plan_of(old state, name)))
+    }
+
+    // All that the head setter named goes up, and nothing that they didn't look over.
+    claim if succeeds {
+      state.days.row(name)?.status == :approved and every id: Text {
+        if approval.resets.has(id) {
+          state.resets.row(id)?.status == :approved and is_in(state, name, id)
+        } else {
+          identical(state.resets.row(id), (old state).resets.row(id))
+        }
+      }
+    }
+
     claim state.has_same_minimums(old state) and state.has_same_links(old state)
 
     access.require_head(tx)

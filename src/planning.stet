@@ -85,6 +85,10 @@ pub fn approve(edit state: State, id: Str) {
 
 // Why `approve` would refuse this pending reset now.
 pub fn obstacle_to(state: State, reset: Reset) -> Refusal? {
+  claim if state.is_valid() {
+    (result is none) == (reset.day is none and wall.is_sound(state, reset.plan))
+  }
+
   day = reset.day else return wall.obstacle_to(state, reset.plan)
   refusals.describe(in_day(day))
 }

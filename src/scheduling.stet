@@ -2,12 +2,16 @@
 import error
 import server/saved_state { Tx }
 import ./planning
-import ./state { Day, head_role, Plan, Reset, State }
+import ./state { Day, head_role, Plan, Reset, Route, State }
 import ./wall
 
 pub fn find(state: State, name: Str) -> Day {
   state.days.get(name) else fail error.not_found("there's no such day")
 }
+
+pub spec fn is_open(state: State, name: Str) -> Bool { state.days.row(name)?.status == :open }
+
+pub spec fn is_in(state: State, name: Str, id: Str) -> Bool { state.resets.row(id)?.day == name }
 
 fn check_open(state: State, name: Str) {
   day = find(state, name)
@@ -39,50 +43,140 @@ pub fn put_in(edit state: State, tx: Tx, name: Str, id: Str) {
 
 pub fn take_out(edit state: State, tx: Tx, name: Str, id: Str) {
   check_move(state, tx, name, id)
-  reset = planning.find(state, id)
-  if reset.day != name { fail error.not_found("that reset isn't in that day") }
-  state.resets.put(id, Reset { ..reset, day: none })
+  if planning.find(state, id).day != name { fail error.not_found("that reset isn't in that day") }
+  state.resets.put(id, Reset { ..planning.find_pending(state, id), day: none })
 }
 
 // The day's resets stay pending.
 pub fn cancel(edit state: State, name: Str) {
   check_open(state, name)
-  for id in state.resets_in(name) {
-    state.resets.put(id, Reset { ..planning.find(state, id), day: none })
+  empty(edit state, name)
+  state.days.put(name, Day { status: :cancelled })
+}
+
+fn empty(edit state: State, name: Str) {
+  claim every id: Text {
+    identical(
+      state.resets.row(id),
+      if (old state).resets.row(id) is some(was) and was.day == name {
+        some(Reset { ..was, day: none })
+      } else {
+        (old state).resets.row(id)
+      },
+    )
   }
 
-  state.days.put(name, Day { status: :cancelled })
+  for id, reset in state.resets.all_with_key(it => it.day, name).to_map() {
+    state.resets.put(id, Reset { ..reset, day: none })
+  }
+}
+
+// What an open day's resets plan for a line, or none if they leave it alone. In a valid state, a
+// line's claim names the one pending reset that it's in.
+spec fn planned_for(state: State, name: Str, line: Str) -> Route?? {
+  if state.claims.row(line)?.reset is some(id)
+      and state.resets.row(id) is some(reset)
+      and reset.day == name {
+    reset.plan.get(line)
+  } else {
+    none
+  }
 }
 
 // All of the day's resets as one plan. Pending resets never share a line, so none hides another.
 pub fn plan_of(state: State, name: Str) -> Plan {
+  claim if state.is_valid() and is_open(state, name) {
+    every line: Text { result.get(line) == planned_for(state, name, line) }
+  }
+
   var plan = Plan()
-  for id in state.resets_in(name) {
-    for line, route in planning.find(state, id).plan { plan[line] = route }
+  resets = state.resets.all_with_key(it => it.day, name).to_map()
+  for _, reset in resets {
+    invariant if state.is_valid() and is_open(state, name) {
+      every line: Text {
+        plan.get(line)
+          == if state.claims.row(line)?.reset is some(id) and not _rest.has(id) {
+            planned_for(state, name, line)
+          } else {
+            none
+          }
+      }
+    }
+
+    add_plan(edit plan, reset.plan)
   }
 
   plan
 }
 
+fn add_plan(edit plan: Plan, more: Plan) {
+  claim every line: Text {
+    plan.get(line) == if more.has(line) { more.get(line) } else { (old plan).get(line) }
+  }
+
+  for line, route in more { plan[line] = route }
+}
+
+// Whether the day is open, has resets, and has just those that are named.
+pub spec fn is_ready(state: State, name: Str, named: [Text]) -> Bool {
+  is_open(state, name)
+    and not named.is_empty()
+    and every id: Text { named.has(id) == is_in(state, name, id) }
+}
+
 // Puts all of the day's resets on the wall, and releases their lines. `named` is the ids of those
 // that the head setter looked over.
 pub fn approve(edit state: State, name: Str, named: [Text]) {
+  claim if (old state).is_valid() {
+    succeeds
+      == (is_ready(old state, name, named) and wall.is_sound(old state, plan_of(old state, name)))
+  }
+
+  claim if succeeds and (old state).is_valid() {
+    every line: Text {
+      if planned_for(old state, name, line) is some(route) {
+        state.routes.row(line) == route and state.claims.row(line) is none
+      } else {
+        state.routes.row(line) == (old state).routes.row(line)
+          and state.claims.row(line) == (old state).claims.row(line)
+      }
+    }
+  }
+
+  check_ready(state, name, named)
+  plan = plan_of(state, name)
+  wall.put_up(edit state, plan)
+  mark_approved(edit state, name)
+  planning.remove_claims(edit state, plan)
+  state.days.put(name, Day { status: :approved })
+}
+
+fn check_ready(state: State, name: Str, named: [Text]) {
+  claim succeeds == is_ready(state, name, named)
+
   check_open(state, name)
-  ids = state.resets_in(name)
-  if Set.of(named) != Set.of(ids) {
+  if Set.of(named) != Set.of(state.resets_in(name)) {
     fail error.conflict("those aren't exactly the day's resets", code: "day_changed")
   }
 
-  if ids.is_empty() {
+  if named.is_empty() {
     fail error.conflict("that day has no resets", code: "empty_day")
   }
+}
 
-  plan = plan_of(state, name)
-  wall.put_up(edit state, plan)
-  for id in ids {
-    state.resets.put(id, Reset { ..planning.find(state, id), status: :approved })
+fn mark_approved(edit state: State, name: Str) {
+  claim every id: Text {
+    identical(
+      state.resets.row(id),
+      if (old state).resets.row(id) is some(was) and was.day == name {
+        some(Reset { ..was, status: :approved })
+      } else {
+        (old state).resets.row(id)
+      },
+    )
   }
 
-  planning.remove_claims(edit state, plan)
-  state.days.put(name, Day { status: :approved })
+  for id, reset in state.resets.all_with_key(it => it.day, name).to_map() {
+    state.resets.put(id, Reset { ..reset, status: :approved })
+  }
 }

@@ -132,6 +132,8 @@ pub proof fn counts_the_bands_routes(state: State, band: Band, line: Text) {
 
 // The ids of a day's resets, oldest first.
 pub fn State.resets_in(self, day: Str) -> List<Text> {
+  claim every id: Text { result.has(id) == (@resets.row(id)?.day == day) }
+
   @resets.all_with_key(it => it.day, day).keys()
 }
 
