@@ -98,6 +98,8 @@ fn propose(caller: SignedIn<Text>, request: Request, new: NewReset) -> Response 
     id = tx.new_id()
     reset = Reset { setter: tx.user_id, plan: new.lines, proposed_at: tx.now }
     planning.propose(edit state, id, reset)
+
+    // This is the saved reset that the claim above asks for.
     prove (old state).resets.row(id) is none and is_proposal(state, id, tx.user_id, new.lines)
     Created(view(state, id)).respond()
   })
