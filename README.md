@@ -1,6 +1,6 @@
 # Wall Reset Planner
 
-An HTTP service for one climbing gym. Setters claim lines and propose resets. The head setter approves a reset, and it goes up all at once, unless two neighbors would share a hold color or a grade band would drop below its minimum.
+An HTTP service for one climbing gym. Setters claim lines and propose resets. The head setter approves a reset, and it goes up all at once, unless two neighbors would share a hold color or a grade band would drop below its minimum. Resets that only work together can be gathered into a setting day, and approved as one.
 
 ## Running it
 
@@ -27,6 +27,13 @@ An HTTP service for one climbing gym. Setters claim lines and propose resets. Th
 
 A reset gives each of its lines a new route, or `null` to leave it bare. Either way, the old route is stripped.
 
+To put it up as part of a setting day instead of approving it alone:
+
+    as $HEAD_TOKEN POST /days '{"name": "tue"}'
+    as $ANN PUT /days/tue/resets/$ID
+    as $HEAD_TOKEN GET /days/tue
+    as $HEAD_TOKEN POST /days/tue/approve "{\"resets\": [\"$ID\"]}"
+
 ## The API
 
 | Request | Who | What it does |
@@ -45,32 +52,46 @@ A reset gives each of its lines a new route, or `null` to leave it bare. Either 
 | `POST /resets` `{lines}` | any setter | Proposes a reset of lines that they've claimed |
 | `GET /resets?status=&limit=&from=` | any setter | Lists `pending` (the default), `approved`, `rejected` or `withdrawn` resets, oldest first. For more, pass `next` as `from` |
 | `GET /resets/:id` | any setter | Shows a reset. Its `obstacle` is why it would be refused if it were approved now |
-| `POST /resets/:id/approve` | head | Puts it up, and releases its lines |
+| `POST /resets/:id/approve` | head | Puts it up, and releases its lines, unless it's in an open day |
 | `POST /resets/:id/reject` | head | Turns it down |
 | `POST /resets/:id/withdraw` | its setter | Takes it back |
+| `POST /days` `{name}` | head | Makes an empty open day, under a name that no day has had |
+| `GET /days?status=&limit=&from=` | any setter | Lists `open` (the default), `approved` or `cancelled` days by name, paged like resets |
+| `GET /days/:name` | any setter | Shows its `status`, its `resets`, oldest first, and its `preview` |
+| `PUT`, `DELETE /days/:name/resets/:id` | the reset's setter, or head | Puts a pending reset in an open day, or takes it out |
+| `POST /days/:name/approve` `{resets}` | head | Puts up all of the day's resets, and releases their lines. `resets` has to be exactly their ids, once each, in any order |
+| `POST /days/:name/cancel` | head | Empties and cancels the day. Its resets stay pending |
 | `GET /healthz` | anyone | Says that the server is up |
 
 - **Names** have 1 to 64 of `a-z`, `0-9`, `-` and `_`. The head setter is a setter too, named `head`.
 - **Grades** are 0 to 17, for V0 to V17. The bands are `beginner` (0-2), `intermediate` (3-5), `advanced` (6-8) and `expert` (9-17).
 - **Colors** are red, orange, yellow, green, teal, blue, purple, pink, brown, black, gray and white.
-- **A refusal** has a code and a message, as in `{"error": "same_color", "message": "cave-1 and cave-2 would be neighbors with the same color"}`. The codes for 409 are `same_color`, `below_minimum`, `already_claimed`, `not_claimed`, `in_pending_reset`, `not_pending`, `line_in_use`, `name_taken`, `too_many_lines` and `too_many_neighbors`.
+- **A reset's `day`** is its open day, or the day that it went up with, or else null.
+- **A day's `preview`** is the wall as the day would leave it now, and is null unless the day is open. `clashes` has the first 200 pairs of neighbors that would share a color, as `{line, other, color}` in name order, and `clash_count` counts them all. `bands` has each band's `name` and `minimum`, its count of `routes` today and `after` the day, and whether it `blocks` the approval.
+- **A day's approval** is refused with the first of these that applies: `not_open`, `day_changed`, `empty_day`, `same_color` and `below_minimum`.
+- **A refusal** has a code and a message, as in `{"error": "same_color", "message": "cave-1 and cave-2 would be neighbors with the same color"}`. The codes for 409 are `same_color`, `below_minimum`, `already_claimed`, `not_claimed`, `in_pending_reset`, `not_pending`, `in_day`, `not_open`, `day_changed`, `empty_day`, `line_in_use`, `name_taken`, `too_many_lines` and `too_many_neighbors`.
 - **To retry a write safely,** send an `Idempotency-Key` header. A key lasts a day, and a setter may use 100,000 in that time. A repeat gets the first reply, except that a repeat of `POST /setters` gets 409 `already_done`, since a token is shown only once. A different request under a used key gets 409 `key_reused`.
 
 ## What's proved
 
 These are proved for every request, starting from a new gym, and are also checked before each change is saved (src/rules.stet and src/valid.stet):
 
-- Neighboring routes never share a color, whether a reset goes up or two lines become neighbors.
+- Neighboring routes never share a color, whether a reset or a day goes up or two lines become neighbors.
 - No change leaves a band with fewer routes than it had and also fewer than its minimum.
 - A route goes up or comes down only when a reset of its line is approved. Each line of that reset then has what was proposed for it.
-- A reset changes only lines that its setter has claimed. It's decided at most once, and can't be edited.
+- A reset changes only lines that its setter has claimed. It's decided at most once, and its plan can't be edited.
 - A line has at most one claim. Setters claim only for themselves, and only the holder or the head setter can release a claim.
 - Every claim and every pending reset belongs to a setter who still exists, and no other setter has the head setter's name.
-- Only a caller who is signed in as the head setter approves or rejects a reset, chooses a minimum, changes the layout, or adds or removes a setter.
+- A reset is in at most one day, and only its setter or the head setter moves it. An open day holds only pending resets, and a cancelled one none.
+- A day is decided at most once, and is never removed. When it's approved, so are all the resets that it held, and none of them can be approved without it.
+- Only a caller who is signed in as the head setter approves or rejects a reset, makes, cancels or approves a day, chooses a minimum, changes the layout, or adds or removes a setter.
 
 Refusing everything would keep all of those. So these are proved too, of the change that each route makes:
 
-- The head setter's approval goes through exactly when the reset is pending and sound. Sound means that, with the whole plan up, no neighbors would share a color, and no band would have both lost routes and be under its minimum (src/soundness.stet).
+- The head setter's approval of one reset goes through exactly when it's pending, in no day, and sound. Sound means that, with the whole plan up, no neighbors would share a color, and no band would have both lost routes and be under its minimum (src/soundness.stet).
+- Their approval of a day goes through exactly when it's open and not empty, they've named just its resets, and those are sound as one plan. Each reset that they named is then approved, and no other changes.
+- The head setter can make a day under any name that no day has had, and cancel any open day, which decides none of its resets.
+- Its setter or the head setter can put a reset in an open day exactly when it's pending and in no other, and can always take it out again, still pending. Neither touches another reset.
 - A proposal is accepted exactly when its setter holds every line of the plan and none of them is in a pending reset. It's saved as a new pending reset, with that plan.
 - A setter's claim is granted exactly when the line exists and nobody else holds it. Its holder or the head setter can release it exactly when the line is in no pending reset.
 - A pending reset can always be withdrawn by its setter, or rejected by the head setter.
@@ -82,10 +103,12 @@ Refusing everything would keep all of those. So these are proved too, of the cha
 And these are proved of functions that the routes call:
 
 - `planning.approve` releases the reset's lines and no others, and `planning.set_aside`, which rejects or withdraws, leaves every line with its holder.
+- `scheduling.approve` gives each of a day's lines what its reset planned and releases it, and leaves the other lines alone.
+- `days.view` lists just the day's resets, and has a preview exactly when the day is open. That shows no clash and no blocking band exactly when the day's resets are sound as one plan, which is the test that its approval has to pass.
 - `claims.release_all`, for a setter who is being removed, ends their claims and pending resets, and nobody else's.
 - `State.check_caller`, which the store runs before each change, lets a setter's token through exactly when it's still the one stored for their name.
 - The index that `State.route_count` counts a band by has just the routes whose grades are in its range.
-- `wall.obstacle_to` finds an obstacle exactly when a plan isn't sound.
+- `wall.obstacle_to` finds an obstacle exactly when a plan isn't sound, and `planning.obstacle_to` also when the reset is in a day.
 
 ### Where the proofs stop
 
@@ -99,6 +122,7 @@ And these are proved of functions that the routes call:
 - Sign-in: which token is whose, and that a token stops working when its setter is removed, even in a write that has begun, or when the server restarts with a new `HEAD_TOKEN`. The server doesn't start with a missing or short one.
 - That tokens are never saved or logged, and that no reply to anyone else depends on a setter's token.
 - That a request is read and answered correctly, including each refusal's code and which obstacle is named, and that valid requests to add or remove a setter or to change the layout are accepted. Generated runs make every kind of change on both the server and a plain model of a four-line gym, and compare what they show after each.
+- Which clashes and bands a preview names, its counts, and the order of its clashes and of a day's resets. The generated runs compare those too.
 - That a repeated write isn't done twice, and that a new setter inherits no idempotency keys from a removed one with their name.
-- That requests made at the same time take effect one after another, and that a crash or a disk fault leaves a reset all up or all down.
-- The limits on size. test/largest.stet resets a wall of 2,000 lines on the built server, and sends it bodies of 1 MiB and of one byte more.
+- That requests made at the same time take effect one after another, and that a crash or a disk fault leaves a reset or a day all up or all down.
+- The limits on size. test/largest.stet resets a wall of 2,000 lines on the built server, puts up days of 2,000 resets, and sends it bodies of 1 MiB and of one byte more.
