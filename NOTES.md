@@ -1,20 +1,21 @@
 # Notes
 
 ## Open questions
-- **What does taking a reset out of a closed day get, if the reset isn't in that day?** The setting-days ticket gives 404 for a reset that isn't in the day, and 409 `not_open` for changing a day that isn't open, and doesn't say which comes first. We answer `not_open`, so every change to an approved or cancelled day gets the same refusal. The alternative is 404.
+- **Can a line that's in a pending reset be handed over?** The handover ticket doesn't mention resets, and lists no refusal for this. But the old holder's reset would then change a line that's someone else's, against rule 6. So we refuse with 409 `in_pending_reset`, as a release does, after all of the ticket's refusals. The holder can withdraw the reset, and then hand the line over. Handing it to yourself still succeeds. The alternative is for the handover to withdraw the reset, which would also drop its plans for other lines, and take it out of its day.
 
 ## What must always hold
 1. Neighboring routes never have the same hold color.
 2. A reset, or a day of them, never drops a band below its minimum, going by the wall and the minimums at the moment of approval. A day is judged on the wall as the whole of it leaves it.
 3. The wall changes only when a reset is approved, and then all of that reset goes up at once.
 4. Only the head setter approves a reset or a day, or chooses a minimum.
-5. A line is claimed by one setter at a time, and nobody can take over another's claim.
+5. A line is claimed by one setter at a time, and nobody can take over another's claim. Only its holder can hand it over, and it goes straight to the setter whom they named, with no moment when it's unclaimed.
 6. A reset changes only lines that its setter has claimed.
 7. Every claim and every pending reset belongs to a setter who still exists.
 8. No other setter has the head setter's name.
 9. A day goes up whole or not at all, with exactly the resets that the head setter named.
 10. A reset is in at most one open day, and an open day holds only pending resets.
 11. A day's preview tells the truth: a nonempty open day, named rightly, is approved exactly when it shows no clash and no blocking band.
+12. A handover changes no route, and no other line's holder.
 
 ## Other rules
 - A band that's already under its minimum blocks only a reset or a day that leaves it with fewer routes than it had.
@@ -22,7 +23,7 @@
 - Colors and minimums are judged at approval, and not when a reset is proposed. A reset whose approval is refused stays pending, and can be approved later.
 - A line is in at most one pending reset. To change a reset, its setter withdraws it and proposes another.
 - Rejecting a reset, withdrawing it or removing its setter takes it out of its day. A day that's left empty stays open.
-- A request about a day is refused first for an unknown day or reset (404), then for being about another setter's reset (403 `not_yours`), and then for a day that isn't open. On the head setter's routes, 403 for anyone else and 400 for a bad body come before those.
+- A request about a day is refused first for an unknown day or reset (404), then for being about another setter's reset (403 `not_yours`), and then for a day that isn't open, whether or not the day holds that reset. On the head setter's routes, 403 for anyone else and 400 for a bad body come before those.
 - An id in a day's approval that isn't any reset's gets `day_changed`, like any other that isn't in the day.
 - A setter keeps their claims when their reset is rejected or withdrawn. Claims don't expire.
 - A minimum may be set higher than the number of routes on the wall.
