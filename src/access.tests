@@ -3,8 +3,8 @@ import server/access_test { Customer }
 import server/request_search
 import server/scenarios
 import ./gym {
-  add_row, approve_day, head, hire, make_day, propose_as, put_in, put_minimum, reset_wall,
-  with_server,
+  add_row, approve_day, hand_over, head, hire, make_day, propose_as, put_in, put_minimum,
+  reset_wall, with_server,
 }
 
 // Everyone works in one gym, so the test's two "customers" are just two crews of setters.
@@ -13,6 +13,8 @@ fn set_up_crew(name: Str) -> Customer {
   _ = head().delete("/setters/{name}-leaver")
   (left, right, late) = ("{name}-left", "{name}-right", "{name}-late")
   add_row([left, right, "{name}-spare", late])
+  expect head().put("/lines/{left}/claim", "").status() == 204
+  expect hand_over(head(), left, name).status() == 204
   expect setter.put("/lines/{left}/claim", "").status() == 204
   reset_wall(setter, [(left, "blue V1"), (right, "red V4")])
   done = propose_as(setter, [(late, "teal V9")])
@@ -27,7 +29,7 @@ fn set_up_crew(name: Str) -> Customer {
     people: [head(), setter],
     refused: [
       (setter, "POST PUT DELETE /setters/*"),
-      (setter, "POST PUT DELETE /lines/* except /lines/:name/claim"),
+      (setter, "POST PUT DELETE /lines/* except /lines/:name/claim /lines/:name/handover"),
       (setter, "PUT /bands/*"),
       (setter, "POST /resets/:id/* except /resets/:id/withdraw"),
       (setter, "POST /days/*"),

@@ -1,5 +1,6 @@
-// Claiming a line, and letting it go.
+// Claiming a line, handing it over and letting it go.
 import error
+import json { Json }
 import server/http { Request, Response, SignedIn }
 import server/saved_state { Tx }
 import server/verbs { Verbs }
@@ -11,6 +12,7 @@ import ./state { Claim, database, head_role, Name, Reset, State }
 pub fn add_routes(edit router: http.Router<Text>) {
   router.write("PUT /lines/:name/claim", put_claim)
   router.write("DELETE /lines/:name/claim", delete_claim)
+  router.write("POST /lines/:name/handover", post_handover)
 }
 
 fn put_claim(caller: SignedIn<Text>, request: Request, name: Name) -> Response {
@@ -30,6 +32,21 @@ fn delete_claim(caller: SignedIn<Text>, request: Request, name: Name) -> Respons
     claim if succeeds { state.claims.row(name) is none }
 
     release(edit state, tx, name)
+    http.empty(204)
+  })
+}
+
+data Handover is Json { to: Name }
+
+// `name` isn't a `Name`, since a misspelled one would then get its 404 before a bad body's 400.
+fn post_handover(
+  caller: SignedIn<Text>,
+  request: Request,
+  name: Str,
+  handover: Handover,
+) -> Response {
+  database.write(request, caller, (state, tx) => {
+    hand_line_over(edit state, tx.user_id, name, handover.to)
     http.empty(204)
   })
 }
@@ -76,6 +93,20 @@ fn release(edit state: State, tx: Tx, name: Str) {
   }
 
   state.claims.remove(name)
+}
+
+fn hand_line_over(edit state: State, setter: Str, name: Str, to: Str) {
+  held = state.claims.get(name) else fail error.not_found("there's no such claim")
+  if held.setter != setter {
+    fail error.forbidden("that claim is another setter's", code: "not_yours")
+  }
+
+  if not state.has_setter(to) { fail error.not_found("there's no such setter") }
+  if to == setter { return }
+
+  // Otherwise the old holder's reset would be left to change a line that's no longer theirs.
+  if held.reset is some(id) { fail planning.in_pending_reset(name, id) }
+  state.claims.put(name, Claim { setter: to })
 }
 
 // Also withdraws the setter's pending resets.

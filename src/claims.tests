@@ -1,6 +1,9 @@
 import tasks
-import server/scenarios
-import ./gym { add_row, claim_as, head, hire, holder_of, refusal, with_server }
+import server/scenarios { kill, start, TestClient }
+import ./gym {
+  add_row, approve_day, ask_approval, claim_as, hand_over, head, hire, holder_of, make_day, plan_of,
+  propose_as, put_in, refusal, reset_wall, resets_in, routes_shown, status_of, with_server,
+}
 
 test "a line has one holder until they release it" with scenarios {
   with_server(() => {
@@ -63,5 +66,135 @@ test "a setter who is removed as they claim a line doesn't keep it" with scenari
 
     expect statuses[0] == 204 and statuses[1] is 204 | 401
     expect holder_of("a") == ""
+  })
+}
+
+// ## Handovers
+
+const old_wall: List<Text> = ["red V1", "blue V4", ""]
+
+// Returns Ann, Bo and Cy. Ann holds lines a and b, and c is unclaimed.
+fn set_up_shift() -> (TestClient, TestClient, TestClient) {
+  (ann, bo, cy) = (hire("ann"), hire("bo"), hire("cy"))
+  add_row(["a", "b", "c"])
+  reset_wall(head(), [("a", "red V1"), ("b", "blue V4")])
+  for line in ["a", "b"] { expect claim_as(ann, line).status() == 204 }
+  (ann, bo, cy)
+}
+
+fn holders() -> List<Text> { ["a", "b", "c"].map(line => holder_of(line)) }
+
+test "a handover changes one line's holder and nothing else, and outlasts a crash" with scenarios {
+  with_server(() => {
+    (ann, _, cy) = set_up_shift()
+    expect hand_over(ann, "a", "bo").status() == 204
+    expect holders() == ["bo", "ann", ""] and routes_shown() == old_wall
+
+    kill()
+    start([])
+    expect holders() == ["bo", "ann", ""] and routes_shown() == old_wall
+    for other in [cy, ann] {
+      expect refusal(claim_as(other, "a")) == "409 already_claimed"
+    }
+  })
+}
+
+test "after a handover, the new holder has the say and the old one has none" with scenarios {
+  with_server(() => {
+    (ann, bo, _) = set_up_shift()
+    expect hand_over(ann, "a", "bo").status() == 204
+    plan = plan_of([("a", "green V2")])
+    expect refusal(ann.post("/resets", plan)) == "409 not_claimed"
+    expect refusal(ann.delete("/lines/a/claim")) == "403 not_yours"
+
+    proposed = bo.post("/resets", plan)
+    expect proposed.status() == 201
+    expect ask_approval(proposed.text_at("id")).status() == 204
+    expect routes_shown() == ["green V2", "blue V4", ""] and holders() == ["", "ann", ""]
+  })
+}
+
+test "a handover is refused for its body, its line, its caller and then its setter" with scenarios {
+  with_server(() => {
+    (ann, bo, cy) = set_up_shift()
+    for (caller, to) in [(bo, "bo"), (head(), "cy"), (cy, "dee"), (bo, "ann")] {
+      expect refusal(hand_over(caller, "a", to)) == "403 not_yours"
+    }
+
+    expect refusal(hand_over(ann, "a", "dee")) == "404 not_found"
+    for line in ["c", "z", "Z"] {
+      expect refusal(hand_over(ann, line, "bo")) == "404 not_found"
+    }
+
+    for caller in [ann, bo] {
+      for line in ["a", "c", "z", "Z"] {
+        for to in ["Bo", "", "b".repeat(65)] { expect hand_over(caller, line, to).status() == 400 }
+        for body in ["\{}", `{"to":null}`, `{"to":1}`, ""] {
+          expect caller.post("/lines/{line}/handover", body).status() == 400
+        }
+      }
+    }
+
+    expect holders() == ["ann", "ann", ""]
+  })
+}
+
+test "a line can be handed to its holder, and to and from the head setter" with scenarios {
+  with_server(() => {
+    (ann, _, cy) = set_up_shift()
+    expect hand_over(ann, "a", "ann").status() == 204 and holder_of("a") == "ann"
+    expect hand_over(ann, "a", "head").status() == 204 and holder_of("a") == "head"
+    expect hand_over(head(), "a", "cy").status() == 204 and holder_of("a") == "cy"
+    expect cy.delete("/lines/a/claim").status() == 204 and holder_of("a") == ""
+  })
+}
+
+test "a handed line is released when its new holder is removed, and not its old" with scenarios {
+  with_server(() => {
+    (ann, bo, _) = set_up_shift()
+    expect hand_over(ann, "a", "bo").status() == 204
+    expect head().delete("/setters/ann").status() == 204 and holders() == ["bo", "", ""]
+    expect refusal(hand_over(bo, "a", "ann")) == "404 not_found"
+    expect head().delete("/setters/bo").status() == 204 and holders() == ["", "", ""]
+  })
+}
+
+test "a repeated handover gets its first reply, and isn't done again" with scenarios {
+  with_server(() => {
+    (ann, bo, _) = set_up_shift()
+    retrier = ann.with_header("idempotency-key", "k")
+    expect hand_over(retrier, "a", "bo").status() == 204
+    expect hand_over(bo, "a", "cy").status() == 204
+    expect hand_over(retrier, "a", "bo").status() == 204 and holder_of("a") == "cy"
+    expect refusal(hand_over(ann, "a", "bo")) == "403 not_yours"
+    expect refusal(hand_over(retrier, "b", "bo")) == "409 key_reused"
+  })
+}
+
+test "a line in a pending reset stays with its holder until that's set aside" with scenarios {
+  with_server(() => {
+    (ann, bo, _) = set_up_shift()
+    id = propose_as(ann, [("a", "green V2")])
+    expect refusal(hand_over(bo, "a", "bo")) == "403 not_yours"
+    expect refusal(hand_over(ann, "a", "dee")) == "404 not_found"
+    expect refusal(hand_over(ann, "a", "bo")) == "409 in_pending_reset"
+    expect hand_over(ann, "b", "bo").status() == 204
+    expect holders() == ["ann", "bo", ""] and status_of(id) == "pending"
+
+    (decider, decision) = each((ann, "withdraw"), (head(), "reject"))
+    expect decider.post("/resets/{id}/{decision}", "").status() == 204
+    expect hand_over(ann, "a", "bo").status() == 204 and holder_of("a") == "bo"
+  })
+}
+
+test "a line that's handed to its own holder stays in its reset and its day" with scenarios {
+  with_server(() => {
+    (ann, _, _) = set_up_shift()
+    id = propose_as(ann, [("a", "green V2")])
+    expect make_day("tue").status() == 201 and put_in(ann, "tue", id).status() == 204
+    expect hand_over(ann, "a", "ann").status() == 204
+    expect refusal(hand_over(ann, "a", "bo")) == "409 in_pending_reset"
+    expect resets_in("tue") == [id] and approve_day("tue", [id]).status() == 204
+    expect routes_shown() == ["green V2", "blue V4", ""]
   })
 }

@@ -36,6 +36,10 @@ pub fn add_row(names: [Str]) {
 
 pub fn claim_as(setter: TestClient, line: Str) -> Reply { setter.put("/lines/{line}/claim", "") }
 
+pub fn hand_over(setter: TestClient, line: Str, to: Str) -> Reply {
+  setter.post("/lines/{line}/handover", json.object().put("to", to).finish())
+}
+
 // Returns "" if nobody has claimed the line.
 pub fn holder_of(line: Str) -> Text {
   shown = head().get("/lines/{line}")

@@ -133,12 +133,15 @@ fn State.exists_if_used(self, name: Str) -> Bool {
 
 // ## Claims and resets
 
+// A claim changes hands only by its holder's doing, and not while it's in a pending reset.
 fn claims_are_respected(before: State, after: State, user: Str, is_head: Bool) -> Bool {
   after.claims.all_changes(before.claims, (_, old_claim, new_claim) => {
     match (old_claim?.setter, new_claim?.setter) {
       (none, some(taker)) => taker == user
       (some(holder), none) => holder == user or is_head
-      (holder, next_holder) => holder == next_holder
+      (holder, next_holder) => {
+        holder == next_holder or (holder == user and old_claim?.reset is none)
+      }
     }
   })
 }

@@ -19,6 +19,8 @@ fn gym() -> State {
   state.lines.put("e", Line {})
   state.claims.put("e", Claim { setter: "ann", reset: "booked" })
   state.resets.put("booked", Reset { ..reset_of("ann", "e", none), day: "tue" })
+  state.lines.put("f", Line {})
+  state.claims.put("f", Claim { setter: "ann" })
   state
 }
 
@@ -67,6 +69,16 @@ test "nobody takes over another setter's claim" {
   expect broken_rule("ann", state => state.claims.put("c", for_bo)) == rule
   expect broken_rule(each("bo", "head"), state => state.claims.put("a", for_bo)) == rule
   expect broken_rule("bo", state => state.claims.remove("a")) == rule
+}
+
+test "only its holder hands a claim over, to a setter, and not from under a reset" {
+  rule = "nobody takes over another setter's claim"
+  for_bo = Claim { setter: "bo" }
+  expect broken_rule("ann", state => state.claims.put("f", for_bo)) == ""
+  expect broken_rule(each("bo", "head"), state => state.claims.put("f", for_bo)) == rule
+  expect broken_rule("ann", state => state.claims.put("a", for_bo)) == rule
+  expect broken_rule("ann", state => state.claims.put("f", Claim { setter: "cy" }))
+    == "a claim or a pending reset belongs to a setter who exists"
 }
 
 test "only a line that exists is in use" {
@@ -124,6 +136,7 @@ test "only the head setter decides on a reset" {
 // Removes Ann, and does either part of tidying up after her.
 fn remove_ann(edit state: State, releases: Bool, withdraws: Bool) {
   state.setters.remove("ann")
+  if releases { state.claims.remove("f") }
   for (line, id) in [("a", "open"), ("e", "booked")] {
     if releases { state.claims.remove(line) }
     if withdraws {
