@@ -4,8 +4,8 @@ import tasks
 import server/scenarios { anonymous, as_user, kill, Reply, run_command, start, TestClient }
 import ./gym {
   add_row, approve_day, ask_approval, bearer_of, cancel_day, make_day, put_in, take_out, claim_as,
-  head, hire, holder_of, join, named, plan_of, propose_as, put_minimum, refusal, reset_wall,
-  routes_shown, status_of, with_server,
+  hand_over, head, hire, holder_of, join, named, plan_of, propose_as, put_minimum, refusal,
+  reset_wall, routes_shown, status_of, with_server,
 }
 import ./model { Changes, Climb, count_in, is_clash, Level, Model, Obstacle, Spot, Who }
 
@@ -22,6 +22,7 @@ type Step =
   | set_minimum(Level, Few)
   | claim_spot(Who, Spot)
   | release(Who, Spot)
+  | hand_over(Who?, Spot, to: Who)
   | propose(Who, Spot, Climb?, Spot, Climb?)
   | approve(Few)
   | reject(Few)
@@ -75,6 +76,12 @@ fn Twin.take_step(edit self, step: Step) {
     }
     :release(who, spot) => {
       expect_answer(@clients[Int(who)].delete("/lines/{spot}/claim"), @model.release(who, spot))
+    }
+    :hand_over(caller, spot, to) => {
+      // With no caller, it's the line's holder, since anyone else is just refused.
+      who = caller else @model.holders.get(spot) else :head
+      reply = hand_over(@clients[Int(who)], spot.name, to.name)
+      expect_answer(reply, @model.hand_over(who, spot, to))
     }
     :propose(who, first, first_climb, second, second_climb) => {
       @claim_and_propose(who, Map.of_pairs([(first, first_climb), (second, second_climb)]))

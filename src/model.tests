@@ -127,6 +127,16 @@ pub fn Model.release(edit self, who: Who, spot: Spot) -> Text {
   "204"
 }
 
+pub fn Model.hand_over(edit self, who: Who, spot: Spot, to: Who) -> Text {
+  if not @is_setter(who) { return "401 bad_key" }
+  if not @spots.has(spot) or not @holders.has(spot) { return "404 not_found" }
+  if @holders[spot] != who { return "403 not_yours" }
+  if not @is_setter(to) { return "404 not_found" }
+  if to != who and @is_planned(spot) { return "409 in_pending_reset" }
+  @holders[spot] = to
+  "204"
+}
+
 fn Model.is_planned(self, spot: Spot) -> Bool {
   @proposals.any(proposal => proposal.status == "pending" and proposal.changes.has(spot))
 }
