@@ -198,3 +198,66 @@ test "a line that's handed to its own holder stays in its reset and its day" wit
     expect routes_shown() == ["green V2", "blue V4", ""]
   })
 }
+
+test "a line is never unclaimed as it's handed over, so nobody can slip in" with scenarios {
+  with_server(() => {
+    (ann, _, cy) = set_up_shift()
+    seen = simulate(only: [], () => tasks.map_index(3, i => match i {
+      0 => "{hand_over(ann, "a", "bo").status()}"
+      1 => refusal(claim_as(cy, "a"))
+      else => holder_of("a")
+    }))
+
+    expect seen[..2] == ["204", "409 already_claimed"] and seen[2] is "ann" | "bo"
+    expect holder_of("a") == "bo"
+  })
+}
+
+test "of two handovers and a proposal of one line at once, exactly one goes through"
+    with scenarios {
+  with_server(() => {
+    (ann, _, _) = set_up_shift()
+    statuses = simulate(only: [], () => tasks.map_index(3, i => match i {
+      0 => hand_over(ann, "a", "bo").status()
+      1 => hand_over(ann, "a", "cy").status()
+      else => ann.post("/resets", plan_of([("a", "green V2")])).status()
+    }))
+
+    match holder_of("a") {
+      "bo" => expect statuses == [204, 403, 409]
+      "cy" => expect statuses == [403, 204, 409]
+      else => expect statuses == [409, 409, 201] and holder_of("a") == "ann"
+    }
+  })
+}
+
+test "a setter who is removed as they're handed a line doesn't keep it" with scenarios {
+  with_server(() => {
+    (ann, _, _) = set_up_shift()
+    statuses = simulate(only: [], () => tasks.map_index(2, i => {
+      if i == 0 {
+        head().delete("/setters/bo").status()
+      } else {
+        hand_over(ann, "a", "bo").status()
+      }
+    }))
+
+    expect statuses[0] == 204
+    expect (statuses[1], holder_of("a")) is (204, "") | (404, "ann")
+  })
+}
+
+// This runs many times, each with a different crash, power loss, full disk or failed sync.
+test "whatever fails, a line has its old holder or its new, and an acknowledged handover stays"
+    with scenarios {
+  set_time_limit(5m)
+  with_server(() => {
+    (ann, _, _) = set_up_shift()
+    retrier = ann.with_header("idempotency-key", "handover")
+    reply = simulate(() => hand_over(retrier, "a", "bo"))
+
+    expect holder_of("a") == "bo" or (holder_of("a") == "ann" and reply.end is not :status(204))
+    expect hand_over(retrier, "a", "bo").status() == 204
+    expect holders() == ["bo", "ann", ""] and routes_shown() == old_wall
+  })
+}

@@ -1,6 +1,7 @@
 // Runs the built server on the largest gym that it allows: 2,000 lines with the longest names, 32
 // neighbors each, resets of the whole wall, and days with a reset for every line. It also sends the
-// largest bodies, and reuses the name of a setter who had the most idempotency keys.
+// largest bodies, hands every line over, and reuses the name of a setter who had the most
+// idempotency keys.
 import error
 import exec
 import json { Json }
@@ -11,11 +12,13 @@ import web
 const line_count = 2_000
 const neighbors_each_side = 16
 const max_body = 1_048_576
+const max_path = 4_096
 const max_idempotency_keys = 100_000
 const head_token: Literal = "a-token-for-this-script-only"
 
 data Named is Json { name: Text }
 data Hired is Json { token: Text }
+data Handover is Json { to: Text }
 data Route is Json { color: Text, grade: Int }
 data NewReset is Json { lines: Map<Text, Route?> }
 data Proposed is Json { id: Text }
@@ -188,6 +191,30 @@ fn reuse_busiest_name(head: web.Client, url: Url) {
   send(head, "DELETE", "/setters/bo")
 }
 
+// Every line goes to a setter with the longest name, and the first request has the largest body.
+fn hand_over_all(head: web.Client, url: Url) {
+  to = name_of(0)
+  _ = hire(head, url, to)
+  body = json.encode(Handover { to })
+  for_each_line(line => {
+    send(head, "PUT", "/lines/{name_of(line)}/claim")
+    padding = " ".repeat(if line == 0 { max_body - body.size } else { 0 })
+    status = post(head, "/lines/{name_of(line)}/handover", body + padding)
+    if status != 204 { panic("a handover was refused") }
+  })
+
+  if head.get_json<Wall>("/lines").lines.any(line => line.claimed_by != to) {
+    panic("a line wasn't handed over")
+  }
+
+  longest_name = "a".repeat(max_path - "/lines//handover".size)
+  if post(head, "/lines/{longest_name}/handover", body) != 404 {
+    panic("too long a line's name wasn't refused")
+  }
+
+  send(head, "DELETE", "/setters/{to}")
+}
+
 fn main() {
   url = settings.url("URL") else panic("URL isn't set")
   var server = start()
@@ -201,6 +228,7 @@ fn main() {
   run_largest_days(head, url)
   send_largest_body(ann)
   reuse_busiest_name(head, url)
+  hand_over_all(head, url)
 
   // The second reset swaps every color, which only works all at once.
   for colors in [["purple", "yellow"], ["yellow", "purple"]] {
