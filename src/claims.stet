@@ -46,6 +46,26 @@ fn post_handover(
   handover: Handover,
 ) -> Response {
   database.write(request, caller, (state, tx) => {
+    claim if (old state).is_valid() {
+      succeeds == can_hand_over(old state, tx.user_id, name, handover.to)
+    }
+
+    claim if succeeds { state.claims.row(name)?.setter == handover.to }
+    claim if fails or handover.to == tx.user_id {
+      state.claims.row(name) == (old state).claims.row(name)
+    }
+
+    claim state.claims.differs_only_at((old state).claims, name)
+    claim every line: Text { state.routes.row(line) == (old state).routes.row(line) }
+
+    // Nobody loses a reset, or is given a line that another setter's reset can still change.
+    claim every id: Text { identical(state.resets.row(id), (old state).resets.row(id)) }
+    claim if succeeds and (old state).is_valid() {
+      every id: Text {
+        if planning.is_pending_on(state, id, name) { state.resets.row(id)?.setter == handover.to }
+      }
+    }
+
     hand_line_over(edit state, tx.user_id, name, handover.to)
     http.empty(204)
   })
@@ -95,7 +115,15 @@ fn release(edit state: State, tx: Tx, name: Str) {
   state.claims.remove(name)
 }
 
+spec fn can_hand_over(state: State, setter: Str, name: Str, to: Str) -> Bool {
+  state.claims.row(name)?.setter == setter
+    and state.is_setter(to)
+    and (to == setter or not planning.is_planned(state, name))
+}
+
 fn hand_line_over(edit state: State, setter: Str, name: Str, to: Str) {
+  claim if (old state).is_valid() { succeeds == can_hand_over(old state, setter, name, to) }
+
   held = state.claims.get(name) else fail error.not_found("there's no such claim")
   if held.setter != setter {
     fail error.forbidden("that claim is another setter's", code: "not_yours")
@@ -105,7 +133,14 @@ fn hand_line_over(edit state: State, setter: Str, name: Str, to: Str) {
   if to == setter { return }
 
   // Otherwise the old holder's reset would be left to change a line that's no longer theirs.
-  if held.reset is some(id) { fail planning.in_pending_reset(name, id) }
+  if held.reset is some(id) {
+    prove if state.is_valid() {
+      planning.is_pending_on(state, id, name) and planning.is_planned(state, name)
+    }
+
+    fail planning.in_pending_reset(name, id)
+  }
+
   state.claims.put(name, Claim { setter: to })
 }
 
