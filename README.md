@@ -47,6 +47,7 @@ To put it up as part of a setting day instead of approving it alone:
 | `PUT`, `DELETE /lines/:name/neighbors/:other` | head | Makes two lines neighbors of each other, or parts them |
 | `PUT /lines/:name/claim` | any setter | Claims a line |
 | `DELETE /lines/:name/claim` | its holder, or head | Releases a line that isn't in a pending reset |
+| `POST /lines/:name/handover` `{to}` | its holder | Makes the setter named `to` its holder, unless the line is in a pending reset. Handing it to yourself changes nothing |
 | `GET /bands` | any setter | Shows each band's grades, `minimum` and count of `routes` |
 | `PUT /bands/:band` `{minimum}` | head | Chooses a minimum, which starts at 0 |
 | `POST /resets` `{lines}` | any setter | Proposes a reset of lines that they've claimed |
@@ -66,6 +67,7 @@ To put it up as part of a setting day instead of approving it alone:
 - **Names** have 1 to 64 of `a-z`, `0-9`, `-` and `_`. The head setter is a setter too, named `head`.
 - **Grades** are 0 to 17, for V0 to V17. The bands are `beginner` (0-2), `intermediate` (3-5), `advanced` (6-8) and `expert` (9-17).
 - **Colors** are red, orange, yellow, green, teal, blue, purple, pink, brown, black, gray and white.
+- **A handover** is refused with the first of these that applies: 400 for a missing or misspelled `to`, 404 for a line that's unknown or unclaimed, 403 `not_yours` for anyone but its holder, even the head setter, 404 for an unknown setter, and 409 `in_pending_reset`.
 - **A reset's `day`** is its open day, or the day that it went up with, or else null.
 - **A day's `preview`** is the wall as the day would leave it now, and is null unless the day is open. `clashes` has the first 200 pairs of neighbors that would share a color, as `{line, other, color}` in name order, and `clash_count` counts them all. `bands` has each band's `name` and `minimum`, its count of `routes` today and `after` the day, and whether it `blocks` the approval.
 - **A day's approval** is refused with the first of these that applies: `not_open`, `day_changed`, `empty_day`, `same_color` and `below_minimum`.
@@ -80,7 +82,7 @@ These are proved for every request, starting from a new gym, and are also checke
 - No change leaves a band with fewer routes than it had and also fewer than its minimum.
 - A route goes up or comes down only when a reset of its line is approved. Each line of that reset then has what was proposed for it.
 - A reset changes only lines that its setter has claimed. It's decided at most once, and its plan can't be edited.
-- A line has at most one claim. Setters claim only for themselves, and only the holder or the head setter can release a claim.
+- A line has at most one claim. Setters claim only for themselves, only the holder can hand a claim over, and only the holder or the head setter can release it.
 - Every claim and every pending reset belongs to a setter who still exists, and no other setter has the head setter's name.
 - A reset is in at most one day, and only its setter or the head setter moves it. An open day holds only pending resets, and a cancelled one none.
 - A day is decided at most once, and is never removed. When it's approved, so are all the resets that it held, and none of them can be approved without it.
@@ -94,6 +96,7 @@ Refusing everything would keep all of those. So these are proved too, of the cha
 - Its setter or the head setter can put a reset in an open day exactly when it's pending and in no other, and can always take it out again, still pending. Neither touches another reset.
 - A proposal is accepted exactly when its setter holds every line of the plan and none of them is in a pending reset. It's saved as a new pending reset, with that plan.
 - A setter's claim is granted exactly when the line exists and nobody else holds it. Its holder or the head setter can release it exactly when the line is in no pending reset.
+- A handover goes through exactly when the caller holds the line and names a setter who exists, and either that's the caller or the line is in no pending reset. In that one change, the named setter becomes its holder. No route, no reset and no other line's claim changes, and handing a line to yourself leaves its claim as it was.
 - A pending reset can always be withdrawn by its setter, or rejected by the head setter.
 - The head setter can choose any minimum. It's then the one in force, and the other bands keep theirs.
 - A setter is added only under a name that's free. The head setter can remove any other setter, whose token is then no longer stored. Neither touches anyone else's token.
@@ -124,5 +127,5 @@ And these are proved of functions that the routes call:
 - That a request is read and answered correctly, including each refusal's code and which obstacle is named, and that valid requests to add or remove a setter or to change the layout are accepted. Generated runs make every kind of change on both the server and a plain model of a four-line gym, and compare what they show after each.
 - Which clashes and bands a preview names, its counts, and the order of its clashes and of a day's resets. The generated runs compare those too.
 - That a repeated write isn't done twice, and that a new setter inherits no idempotency keys from a removed one with their name.
-- That requests made at the same time take effect one after another, and that a crash or a disk fault leaves a reset or a day all up or all down.
-- The limits on size. test/largest.stet resets a wall of 2,000 lines on the built server, puts up days of 2,000 resets, and sends it bodies of 1 MiB and of one byte more.
+- That requests made at the same time take effect one after another, and that a crash or a disk fault leaves a reset or a day all up or all down, and a handed line with its old holder or its new.
+- The limits on size. test/largest.stet resets a wall of 2,000 lines on the built server, puts up days of 2,000 resets, hands every line over, and sends it bodies of 1 MiB and of one byte more.
