@@ -76,49 +76,61 @@ To put it up as part of a setting day instead of approving it alone:
 
 ## What's proved
 
-These are proved for every request, starting from a new gym, and are also checked before each change is saved (src/rules.stet and src/valid.stet):
+### What always holds
+
+No request can break these rules. They're also checked before each change is saved (src/rules.stet and src/valid.stet).
 
 - Neighboring routes never share a color, whether a reset or a day goes up or two lines become neighbors.
 - No change leaves a band with fewer routes than it had and also fewer than its minimum.
 - A route goes up or comes down only when a reset of its line is approved. Each line of that reset then has what was proposed for it.
-- A reset changes only lines that its setter has claimed. It's decided at most once, and its plan can't be edited.
-- A line has at most one claim. Setters claim only for themselves, only the holder can hand a claim over, and only the holder or the head setter can release it.
+- A reset changes only lines that its setter holds. It's approved, rejected or withdrawn at most once, and its plan can't be edited.
+- A line has at most one holder. Setters claim only for themselves, only the holder can hand a line over, and only the holder or the head setter can release it.
 - Every claim and every pending reset belongs to a setter who still exists, and no other setter has the head setter's name.
 - A reset is in at most one day, and only its setter or the head setter moves it. An open day holds only pending resets, and a cancelled one none.
-- A day is decided at most once, and is never removed. When it's approved, so are all the resets that it held, and none of them can be approved without it.
+- A day is approved or cancelled at most once, and is never removed. When it's approved, so are all of its resets. A reset can't be approved alone while it's in a day.
 - Only a caller who is signed in as the head setter approves or rejects a reset, makes, cancels or approves a day, chooses a minimum, changes the layout, or adds or removes a setter.
 
-Refusing everything would keep all of those. So these are proved too, of the change that each route makes:
+### When a request goes through, and what it does
 
-- The head setter's approval of one reset goes through exactly when it's pending, in no day, and sound. Sound means that, with the whole plan up, no neighbors would share a color, and no band would have both lost routes and be under its minimum (src/soundness.stet).
-- Their approval of a day goes through exactly when it's open and not empty, they've named just its resets, and those are sound as one plan. Each reset that they named is then approved, and no other changes.
-- The head setter can make a day under any name that no day has had, and cancel any open day, which decides none of its resets.
-- Its setter or the head setter can put a reset in an open day exactly when it's pending and in no other, and can always take it out again, still pending. Neither touches another reset.
+A server that refused everything would keep those rules, so the ones below are proved too. A plan is *sound* if, with all of it up, no neighbors would share a color, and no band would both have fewer routes than before and be under its minimum (src/soundness.stet).
+
+**Claims**
+
+- A setter can claim a line exactly when it exists and nobody else holds it. Its holder or the head setter can release it exactly when it's in no pending reset.
+- Its holder can hand a line to another setter exactly when that setter exists and the line is in no pending reset. That setter holds it at once, and no route, reset or other line's holder changes. Handing your line to yourself always succeeds, and leaves its claim as it was.
+
+**Resets**
+
 - A proposal is accepted exactly when its setter holds every line of the plan and none of them is in a pending reset. It's saved as a new pending reset, with that plan.
-- A setter's claim is granted exactly when the line exists and nobody else holds it. Its holder or the head setter can release it exactly when the line is in no pending reset.
-- A handover goes through exactly when the caller holds the line and names a setter who exists, and either that's the caller or the line is in no pending reset. In that one change, the named setter becomes its holder. No route, no reset and no other line's claim changes, and handing a line to yourself leaves its claim as it was.
-- A pending reset can always be withdrawn by its setter, or rejected by the head setter.
-- The head setter can choose any minimum. It's then the one in force, and the other bands keep theirs.
+- The head setter can approve a reset alone exactly when it's pending, in no day, and sound. That releases its lines, and no others.†
+- A pending reset shows an `obstacle` exactly when it's in a day or isn't sound.†
+- A pending reset can always be withdrawn by its setter, or rejected by the head setter. Every line keeps its holder.†
+
+**Days**
+
+- The head setter can make a day under any name that no day has had, and cancel any open day, which leaves its resets pending.
+- A reset's setter or the head setter can put it in an open day exactly when it's pending and in no other. While the day is open, they can take it out again, still pending. Neither touches another reset.
+- The head setter can approve a day exactly when it's open and not empty, they've named just its resets, and those are sound as one plan. Those resets are then approved, and no other reset changes. Their lines are released, and no others.†
+- When a day is shown, it lists just its resets, and has a preview exactly when it's open. The preview has no clash and no blocking band exactly when those resets are sound as one plan.†
+
+**Setters, minimums and the layout**
+
 - A setter is added only under a name that's free. The head setter can remove any other setter, whose token is then no longer stored. Neither touches anyone else's token.
-- If linking two lines, parting them or removing a line succeeds, it adds or removes just the links that it should.
-- No other route that's just for the head setter changes a minimum or a link.
-
-And these are proved of functions that the routes call:
-
-- `planning.approve` releases the reset's lines and no others, and `planning.set_aside`, which rejects or withdraws, leaves every line with its holder.
-- `scheduling.approve` gives each of a day's lines what its reset planned and releases it, and leaves the other lines alone.
-- `days.view` lists just the day's resets, and has a preview exactly when the day is open. That shows no clash and no blocking band exactly when the day's resets are sound as one plan, which is the test that its approval has to pass.
-- `claims.release_all`, for a setter who is being removed, ends their claims and pending resets, and nobody else's.
-- `State.check_caller`, which the store runs before each change, lets a setter's token through exactly when it's still the one stored for their name.
-- The index that `State.route_count` counts a band by has just the routes whose grades are in its range.
-- `wall.obstacle_to` finds an obstacle exactly when a plan isn't sound, and `planning.obstacle_to` also when the reset is in a day.
+- Removing a setter ends their claims and pending resets. It ends nobody else's.†
+- A setter's write is let through only if their token is still the one stored for their name.†
+- The head setter can choose any minimum. It's then the one in force, and the other bands keep theirs.
+- Making two lines neighbors, or parting them, does so for just that pair. Removing a line parts it from its neighbors, and affects no other pair. That these requests are accepted is only tested.
+- Of the requests that only the head setter may make, no other changes a minimum or which lines are neighbors.
 
 ### Where the proofs stop
 
-- A proof begins once the caller is signed in and the request is read, and ends before the change is saved and the reply is sent. So a change that's proved to go through can still fail on a full disk, a time limit or a panic.
-- A request under an idempotency key that's been used is answered without running its route's change.
-- They start from a new gym. Nothing checks the rows that an earlier version saved.
-- They take the store library's word for how rows are kept and counted.
+- † marks what's proved of the function that does the work. That the request uses that function rightly is only tested.
+- Unless a rule above says so, it isn't proved that a request does nothing else that its caller may do. For example, it's only tested that a handover by the head setter leaves the minimums alone.
+- Adding a setter first clears that name's old idempotency keys. That this step leaves tokens, minimums and neighbors alone is only tested.
+- A proof begins once the caller is signed in and the request is read, and ends before the change is saved and the reply is sent. So a change that's proved to go through can still fail on a full disk, full memory, a time limit or a panic. That a read succeeds is only tested.
+- A request under an idempotency key that's been used is answered without being done again. So a repeated handover can get 204 though the line has since changed hands.
+- The proofs start from a new gym. Nothing checks the data that an earlier version saved.
+- They take the store library's word for how data is kept and counted.
 
 ## What's only tested
 
