@@ -1,5 +1,30 @@
 # Reviews
 
+## 2027-01-06, at 85c4a52 (a second look at the same code)
+
+**One minor bug found.** It loses no data, and does nothing twice.
+
+### Bug: once memory is half full, a retried large proposal gets 409 and not its first reply
+- **Input:** start the server with `STET_MEMORY=256M`. To build up history, Ann claims 1,900 lines with 64-character names, and 550 times proposes a red V1 on them all and withdraws it. Bo claims `cave-0` to `cave-59`, and proposes a red V1 on each under an `Idempotency-Key`: 201. He at once repeats that request under the same key.
+- **Right answer:** the same 201, with the reset's id. README.md says that "a repeat gets the first reply", and its one exception is `POST /setters`.
+- **What it did:** 409 `already_done`, with no id. The reset is pending, once, so if Bo lost the first reply he has to look for it in `GET /resets`. A new proposal after a restart went the same way.
+- **Extent:** a proposal of 40 lines (a reply of 1,582 bytes, against 2,302) was repeated rightly, and so were both with `STET_MEMORY=1G`. It begins at about 450 of Ann's resets, well before the 700 or so at which writes are refused.
+
+### Tried, on the built server
+- **Repeats:** a proposal of the whole wall, keys that are empty, doubled, not ASCII or 5,000 bytes long, one key used by two setters, and a repeat under a new `HEAD_TOKEN`. A setter's 100,001st key got 429, before and after a restart, while their old keys and their writes without one still worked.
+- **Races with a day's approval:** 1,000, each with its repeat, a reader, and two of these: a new link, a raised minimum, a cancellation, a reset put in, taken out or withdrawn, and a setter's removal. The day always went up whole or not at all.
+- **Raw HTTP:** chunked and cut-off bodies, pipelined requests, a request inside another's body, two tokens, a token in a cookie, query or trailer, and a token's hash in its place.
+- **Near misses:** `{}`, `[]`, `false`, `"null"` and half a route are refused, and never strip a line. Paging skipped no pending reset when the last one shown was approved between pages.
+- **Load:** in the largest gym, a day of 2,000 resets was approved in 0.4 s among 63 readers, and none saw it half up.
+- **Restarts and deploys:** 10 kills while the journal was being rewritten, 10 takeovers by a new process during 13,500 writes, and a restart with memory nearly full all lost nothing. The build from before setting days refused data that had a day, and left it usable.
+
+### Tried, in uncommitted scenes with a simulated clock and disk
+- **Time:** a key held for 23 h 59 min and through a power cut, and was free after 24 h. With the clock moved by up to a year either way, a day's resets stayed oldest first, and a new key still worked.
+- **A full or failing disk during a day's approval:** it was refused with the wall unchanged, and its retry went through once the disk worked, with or without a restart.
+
+### For the owner to decide
+Nothing new. The three points in the review below are still open.
+
 ## 2027-01-06, at 9f3df77 (after setting days and handovers)
 
 **No bug found.**
