@@ -1,7 +1,7 @@
 # Notes
 
 ## Open questions
-- **Can a line that's in a pending reset be handed over?** The handover ticket doesn't mention resets, and lists no refusal for this. But the old holder's reset would then change a line that's someone else's, against rule 6. So we refuse with 409 `in_pending_reset`, as a release does, after all of the ticket's refusals. The holder can withdraw the reset, and then hand the line over. Handing it to yourself still succeeds. The alternative is for the handover to withdraw the reset, which would also drop its plans for other lines, and take it out of its day.
+None.
 
 ## What must always hold
 1. Neighboring routes never have the same hold color.
@@ -21,7 +21,7 @@
 - A band that's already under its minimum blocks only a reset or a day that leaves it with fewer routes than it had.
 - The head setter may approve their own reset.
 - Colors and minimums are judged at approval, and not when a reset is proposed. A reset whose approval is refused stays pending, and can be approved later.
-- A line is in at most one pending reset. To change a reset, its setter withdraws it and proposes another.
+- A line is in at most one pending reset. To change a reset, its setter withdraws it and proposes another. They also have to withdraw it before they hand one of its lines to another setter, since a handover that did so unasked would drop its other lines and change its day.
 - Rejecting a reset, withdrawing it or removing its setter takes it out of its day. A day that's left empty stays open.
 - A request about a day is refused first for an unknown day or reset (404), then for being about another setter's reset (403 `not_yours`), and then for a day that isn't open, whether or not the day holds that reset. On the head setter's routes, 403 for anyone else and 400 for a bad body come before those.
 - An id in a day's approval that isn't any reset's gets `day_changed`, like any other that isn't in the day.
