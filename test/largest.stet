@@ -8,41 +8,21 @@ import json { Json }
 import settings
 import tasks
 import web
+import ./driver { as_head, hire, Named, NewReset, Proposed, Route, send, start }
 
 const line_count = 2_000
 const neighbors_each_side = 16
 const max_body = 1_048_576
 const max_path = 4_096
 const max_idempotency_keys = 100_000
-const head_token: Literal = "a-token-for-this-script-only"
 
-data Named is Json { name: Text }
-data Hired is Json { token: Text }
 data Handover is Json { to: Text }
-data Route is Json { color: Text, grade: Int }
-data NewReset is Json { lines: Map<Text, Route?> }
-data Proposed is Json { id: Text }
 data Line is Json { name: Text, neighbors: List<Text>, route: Route?, claimed_by: Text? }
 data Wall is Json { lines: List<Line> }
 data Approval is Json { resets: List<Text> }
 data Clash is Json { line: Text, other: Text }
 data Preview is Json { clashes: List<Clash>, clash_count: Int }
 data Day is Json { status: Text, resets: List<Text>, preview: Preview? }
-
-// Starts the server, and waits until it says that it's ready.
-fn start() -> exec.Child {
-  program = settings.program("PROGRAM") else panic("PROGRAM isn't set")
-  options = exec.Start {
-    output: :pipe,
-    error: :discard,
-    settings: [exec.EnvVar { name: "HEAD_TOKEN", value: "{head_token}" }],
-    overrides: exec.any_environment(),
-  }
-
-  :started(server) = exec.start(program, options) else panic("the server didn't start")
-  if Exec.stream(server, :output)?.next() is none { panic("the server didn't start") }
-  server
-}
 
 fn name_of(line: Int) -> Text { (line % line_count).zero_pad(64) }
 
@@ -56,10 +36,6 @@ fn in_parallel(count: Int, act: fn(Int) fails error.Error) {
 }
 
 fn for_each_line(act: fn(Int) fails error.Error) { in_parallel(line_count, act) }
-
-fn send(client: web.Client, method: Literal, path: Url) {
-  _ = client.request(path, web.Request { method: "{method}" })
-}
 
 // Returns the reply's status.
 fn post(client: web.Client, path: Url, body: Str) -> Int {
@@ -170,11 +146,6 @@ fn send_with_key(client: web.Client, method: Literal, path: Url, key: Str) {
   _ = client.request(path, web.Request { method: "{method}", headers: [("idempotency-key", key)] })
 }
 
-fn hire(head: web.Client, url: Url, name: Str) -> web.Client {
-  token = head.post_json<Hired>("/setters", json.encode(Named { name })).token
-  web.Client { site: web.site(url), auth: web.bearer_from_secret(token, url) }
-}
-
 // The second Bo's requests differ from the first's, so a key that was left would refuse one.
 fn reuse_busiest_name(head: web.Client, url: Url) {
   old_bo = hire(head, url, "bo")
@@ -218,7 +189,7 @@ fn hand_over_all(head: web.Client, url: Url) {
 fn main() {
   url = settings.url("URL") else panic("URL isn't set")
   var server = start()
-  head = web.Client { site: web.site(url), auth: web.bearer_from_secret("{head_token}", url) }
+  head = as_head(url)
   ann = hire(head, url, "ann")
 
   add_lines(head)
