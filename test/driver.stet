@@ -13,12 +13,12 @@ pub data Proposed is Json { id: Text }
 data Hired is Json { token: Text }
 
 // Starts the server, and waits until it says that it's ready.
-pub fn start() -> exec.Child {
+pub fn start(more_settings: List<exec.EnvVar> = []) -> exec.Child {
   program = settings.program("PROGRAM") else panic("PROGRAM isn't set")
   options = exec.Start {
     output: :pipe,
     error: :discard,
-    settings: [exec.EnvVar { name: "HEAD_TOKEN", value: "{head_token}" }],
+    settings: [exec.EnvVar { name: "HEAD_TOKEN", value: "{head_token}" }] + more_settings,
     overrides: exec.any_environment(),
   }
 
