@@ -1,9 +1,9 @@
 import tasks
 import server/scenarios { kill, start, TestClient }
 import ./gym {
-  add_row, approve_day, ask_approval, cancel_day, day_of, head, hire, holder_of, join, make_day,
-  named, naming, routes_shown, obstacle_of, propose_as, put_in, put_minimum, refusal, reset_wall,
-  resets_in, status_of, take_out, with_server,
+  add_row, approve_day, ask_approval, cancel_day, day_of, head, hire, holder_of, join, keyed,
+  make_day, named, naming, routes_shown, obstacle_of, propose_as, put_in, put_minimum, refusal,
+  reset_wall, resets_in, status_of, take_out, with_server,
 }
 
 // `a` is the id of Ann's reset of line a, and `b` is that of Bo's reset of line b.
@@ -263,8 +263,6 @@ test "a repeated write to a day gets its first reply, and isn't done again" with
     expect refusal(keyed(head(), "make").post("/days", named("thu"))) == "409 key_reused"
   })
 }
-
-fn keyed(client: TestClient, key: Str) -> TestClient { client.with_header("idempotency-key", key) }
 
 // This runs many times, each with a different crash, power loss, full disk or failed sync.
 test "whatever fails, a day is all up or all down, and an acknowledged one is up" with scenarios {

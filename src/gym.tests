@@ -15,6 +15,10 @@ pub fn bearer_of(token: Str) -> TestClient {
 
 pub fn head() -> TestClient { bearer_of(head_token) }
 
+pub fn keyed(client: TestClient, key: Str) -> TestClient {
+  client.with_header("idempotency-key", key)
+}
+
 pub fn named(name: Str) -> Text { json.object().put("name", name).finish() }
 
 pub fn hire(name: Str) -> TestClient {

@@ -20,6 +20,10 @@ import ./resets
 import ./setters
 import ./state { database, head_role }
 
+// Once memory is half full, the store keeps no larger reply than this for a repeat. Holding it to
+// that at all times means that a write whose reply is too large fails its tests too.
+const max_kept_response = 2_000
+
 fn add_routes(edit router: http.Router<Text>) {
   setters.add_routes(edit router)
   lines.add_routes(edit router)
@@ -44,7 +48,7 @@ pub fn main() {
   host = settings.host("HOST") else "127.0.0.1"
   port = settings.port("PORT") else 8080
   head_token = read_head_token()
-  http_config = http.Config { max_body: 1 << 20, staff_role: head_role }
+  http_config = http.Config { max_body: 1 << 20, max_kept_response, staff_role: head_role }
 
   // Check the settings first, since opening the data may upgrade it, and that can't be undone.
   http_config.validate(host)

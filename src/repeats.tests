@@ -1,0 +1,112 @@
+// Every write, sent again under its idempotency key.
+import server/scenarios { power_loss, Reply, served_routes, start, TestClient }
+import ./gym { head, hire, keyed, named, naming, plan_of, with_server }
+
+// A write that was accepted. `route` is written as in "PUT /lines/:name/claim".
+type Sent { client: TestClient, route: Text, method: Text, path: Text, body: Text, reply: Reply }
+
+fn Sent.expect_first_reply(self) {
+  repeat = @client.call(@method, @path, @body)
+  expect (@route, repeat.status(), repeat.body) == (@route, @reply.status(), @reply.body)
+  expect repeat.contains("x-already-done") and not @reply.contains("x-already-done")
+}
+
+type Writes { sent: List<Sent> = [] }
+
+// Makes a write under a new key, and repeats it at once. `values` fill the route's parameters.
+fn Writes.make(edit self, client: TestClient, route: Str, values: [Str], body: Str = "") -> Reply {
+  (method, some(pattern)) = route.cut(' ') else panic("a route has a method and a path")
+  var path = "", filled = 0
+  for segment in pattern[1..].split('/') {
+    if segment.starts_with(":") {
+      path += "/{values[filled]}"
+      filled += 1
+    } else {
+      path += "/{segment}"
+    }
+  }
+
+  retrier = keyed(client, "{@sent.size}")
+  reply = retrier.call(method, path, body)
+  expect reply.status() < 300
+  sent = Sent { client: retrier, route, method, path, body, reply }
+  sent.expect_first_reply()
+  @sent.push(sent)
+  reply
+}
+
+fn Writes.propose(edit self, setter: TestClient, lines: [Text], route: Str) -> Text {
+  @make(setter, "POST /resets", [], plan_of(lines.map(line => (line[..], route)))).text_at("id")
+}
+
+type LineCount = Int where 2 <= it <= 80
+type NameSize = Int where 1 <= it <= 64
+type Minimum = Int where it >= 0
+
+fn make_every_write(line_count: LineCount, name_size: NameSize, minimum: Minimum) -> List<Sent> {
+  // The setter and the days are named like the first lines.
+  names = List.filled_by(line_count, at => at.zero_pad(name_size))
+  (first, second) = (names[0], names[1])
+  setter = hire(first)
+  var writes = Writes {}
+  for name in names {
+    _ = writes.make(head(), "POST /lines", [], named(name))
+    _ = writes.make(setter, "PUT /lines/:name/claim", [name])
+  }
+
+  _ = writes.make(head(), "PUT /bands/:band", ["beginner"], "\{\"minimum\":{minimum}}")
+  _ = writes.make(head(), "PUT /lines/:name/neighbors/:other", [first, second])
+  clashing = writes.propose(setter, names, "purple V17")
+  _ = writes.make(head(), "POST /resets/:id/reject", [clashing])
+  _ = writes.make(head(), "DELETE /lines/:name/neighbors/:other", [first, second])
+
+  alone = writes.propose(setter, names[1..], "red V1")
+  _ = writes.make(head(), "POST /resets/:id/approve", [alone])
+  for name in names { _ = writes.make(setter, "PUT /lines/:name/claim", [name]) }
+  stripping = writes.propose(setter, names, "")
+  _ = writes.make(setter, "POST /resets/:id/withdraw", [stripping])
+
+  booked = writes.propose(setter, names[1..], "blue V2")
+  for day in [first, second] { _ = writes.make(head(), "POST /days", [], named(day)) }
+  _ = writes.make(setter, "PUT /days/:name/resets/:id", [first, booked])
+  _ = writes.make(setter, "DELETE /days/:name/resets/:id", [first, booked])
+  _ = writes.make(head(), "POST /days/:name/cancel", [first])
+  _ = writes.make(setter, "PUT /days/:name/resets/:id", [second, booked])
+  _ = writes.make(head(), "POST /days/:name/approve", [second], naming([booked]))
+
+  _ = writes.make(setter, "POST /lines/:name/handover", [first], `{"to":"head"}`)
+  _ = writes.make(head(), "DELETE /lines/:name/claim", [first])
+  _ = writes.make(head(), "DELETE /lines/:name", [first])
+  _ = hire(second)
+  _ = writes.make(head(), "DELETE /setters/:name", [second])
+  writes.sent
+}
+
+fn repeat_every_write(line_count: LineCount, name_size: NameSize, minimum: Minimum) {
+  writes = make_every_write(line_count, name_size, minimum)
+
+  // A new write fails this until it's made above. A token is shown only once (setters.tests).
+  routes = served_routes().map(((method, pattern)) => "{method} {pattern}")
+  expect routes.filter(route => {
+    not route.starts_with("GET ") and not writes.any(sent => sent.route == route)
+  }) == ["POST /setters"]
+
+  // By now, what each reply showed has changed.
+  power_loss()
+  start([])
+  for sent in writes { sent.expect_first_reply() }
+  expect head().get("/resets").int_at("resets.size") == 0
+}
+
+test "a repeat of any write gets its first reply" (
+  line_count: LineCount,
+  name_size: NameSize,
+  minimum: Minimum,
+) with scenarios {
+  set_time_limit(5m)
+  with_server(() => repeat_every_write(line_count, name_size, minimum))
+}
+
+test "a repeat gets its first reply with the longest names and numbers" with scenarios {
+  with_server(() => repeat_every_write(80, 64, Int.max_value()))
+}
