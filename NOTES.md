@@ -16,6 +16,7 @@ None.
 10. A reset is in at most one open day, and an open day holds only pending resets.
 11. A day's preview tells the truth: a nonempty open day, named rightly, is approved exactly when it shows no clash and no blocking band.
 12. A handover changes no route, and no other line's holder.
+13. A setter who repeats an accepted proposal under its key learns that reset's id, and no second reset is made.
 
 ## Other rules
 - A band that's already under its minimum blocks only a reset or a day that leaves it with fewer routes than it had.
@@ -31,6 +32,5 @@ None.
 - Claiming a line that you hold, linking lines that are neighbors, and parting lines that aren't, all succeed and change nothing.
 - A lost token is replaced by removing the setter and adding them again, which releases their claims. The head setter's is replaced by restarting with a new `HEAD_TOKEN`.
 - A removed setter's writes and new requests stop at once, but a read that had begun may finish.
-- A setter who is added under a removed setter's name starts with no idempotency keys, so a write that they repeat from before is done afresh.
 - Days and decided resets are kept for good, with no limit, and a reset stays under its setter's name. Setters are trusted staff, and have no quota on claims or resets.
 - A gym has at most 2,000 lines, a line at most 32 neighbors, and a request's body at most 1 MiB.

@@ -72,7 +72,11 @@ To put it up as part of a setting day instead of approving it alone:
 - **A day's `preview`** is the wall as the day would leave it now, and is null unless the day is open. `clashes` has the first 200 pairs of neighbors that would share a color, as `{line, other, color}` in name order, and `clash_count` counts them all. `bands` has each band's `name` and `minimum`, its count of `routes` today and `after` the day, and whether it `blocks` the approval.
 - **A day's approval** is refused with the first of these that applies: `not_open`, `day_changed`, `empty_day`, `same_color` and `below_minimum`.
 - **A refusal** has a code and a message, as in `{"error": "same_color", "message": "cave-1 and cave-2 would be neighbors with the same color"}`. The codes for 409 are `same_color`, `below_minimum`, `already_claimed`, `not_claimed`, `in_pending_reset`, `not_pending`, `in_day`, `not_open`, `day_changed`, `empty_day`, `line_in_use`, `name_taken`, `too_many_lines` and `too_many_neighbors`.
-- **To retry a write safely,** send an `Idempotency-Key` header. A key lasts a day, and a setter may use 100,000 in that time. A repeat gets the first reply, except that a repeat of `POST /setters` gets 409 `already_done`, since a token is shown only once. A different request under a used key gets 409 `key_reused`.
+- **To retry a write safely,** send an `Idempotency-Key` header. A key lasts a day, and a setter may use 100,000 in that time. A different request under a used key gets 409 `key_reused`. A repeat gets the first reply, whatever its size and however full the server is, so a proposal's shows the `status` and `obstacle` that it had then. The exceptions are these:
+  - A repeat of `POST /setters` gets 409 `already_done`, since a token is shown only once.
+  - A write that was refused doesn't use up its key, so its repeat is tried afresh.
+  - A setter who is removed and added again starts with no keys, so a write that they repeat from before is done afresh.
+  - For a day after an upgrade, a repeat gets 409 `already_done` if the earlier version didn't keep its reply. That's a proposal whose reply was over 2,000 bytes, made while memory was half full.
 
 ## What's proved
 
@@ -138,6 +142,6 @@ A server that refused everything would keep those rules, so the ones below are p
 - That tokens are never saved or logged, and that no reply to anyone else depends on a setter's token.
 - That a request is read and answered correctly, including each refusal's code and which obstacle is named, and that valid requests to add or remove a setter or to change the layout are accepted. Generated runs make every kind of change on both the server and a plain model of a four-line gym, and compare what they show after each.
 - Which clashes and bands a preview names, its counts, and the order of its clashes and of a day's resets. The generated runs compare those too.
-- That a repeated write isn't done twice, and that a new setter inherits no idempotency keys from a removed one with their name.
+- That a repeated write gets its first reply and isn't done twice, and that a new setter inherits no idempotency keys from a removed one with their name. Generated runs repeat every kind of write at many sizes, and test/full_memory.stet repeats proposals on the built server until its memory is full.
 - That requests made at the same time take effect one after another, and that a crash or a disk fault leaves a reset or a day all up or all down, and a handed line with its old holder or its new.
 - The limits on size. test/largest.stet resets a wall of 2,000 lines on the built server, puts up days of 2,000 resets, hands every line over, and sends it bodies of 1 MiB and of one byte more.

@@ -1,6 +1,7 @@
 // Every write, sent again under its idempotency key.
-import server/scenarios { power_loss, Reply, served_routes, start, TestClient }
-import ./gym { head, hire, keyed, named, naming, plan_of, with_server }
+import tasks
+import server/scenarios { power_loss, Reply, served_routes, set_disk_fault, start, TestClient }
+import ./gym { add_row, claim_as, head, hire, keyed, named, naming, plan_of, refusal, with_server }
 
 // A write that was accepted. `route` is written as in "PUT /lines/:name/claim".
 type Sent { client: TestClient, route: Text, method: Text, path: Text, body: Text, reply: Reply }
@@ -109,4 +110,59 @@ test "a repeat of any write gets its first reply" (
 
 test "a repeat gets its first reply with the longest names and numbers" with scenarios {
   with_server(() => repeat_every_write(80, 64, Int.max_value()))
+}
+
+// Returns a client with a key, and a proposal that has an obstacle.
+fn prepare_proposal() -> (TestClient, Text) {
+  ann = hire("ann")
+  add_row(["a", "b", "c"])
+  for line in ["a", "b", "c"] { expect claim_as(ann, line).status() == 204 }
+  (keyed(ann, "k"), plan_of([("c", ""), ("b", "red V1"), ("a", "red V1")]))
+}
+
+fn expect_shows_only_reset(reply: Reply) {
+  pending = head().get("/resets")
+  expect pending.int_at("resets.size") == 1 and reply.status() == 201
+  expect reply.body == head().get("/resets/{pending.text_at("resets.0.id")}").body
+}
+
+test "a proposal's key can't be used for other lines" with scenarios {
+  with_server(() => {
+    (retrier, plan) = prepare_proposal()
+    first = retrier.post("/resets", plan)
+    expect refusal(retrier.post("/resets", plan_of([("a", "red V1")]))) == "409 key_reused"
+    expect_shows_only_reset(first)
+  })
+}
+
+test "a proposal that races its repeat makes one reset, and both are shown it" with scenarios {
+  with_server(() => {
+    (retrier, plan) = prepare_proposal()
+    replies = simulate(only: [], () => tasks.map_index(2, _ => retrier.post("/resets", plan)))
+    for reply in replies { expect_shows_only_reset(reply) }
+  })
+}
+
+// This runs many times, each with a different crash, power loss, full disk or failed sync.
+test "whatever fails, a retried proposal makes one reset, and is shown it" with scenarios {
+  set_time_limit(5m)
+  with_server(() => {
+    (retrier, plan) = prepare_proposal()
+    first = simulate(() => retrier.post("/resets", plan))
+    repeat = retrier.post("/resets", plan)
+    expect_shows_only_reset(repeat)
+    if first.end is :status(201) { expect repeat.body == first.body }
+  })
+}
+
+test "a proposal's repeat is answered while the disk is full" with scenarios {
+  with_server(() => {
+    (retrier, plan) = prepare_proposal()
+    expect retrier.post("/resets", plan).status() == 201
+    add_row(["d"])
+    bo = hire("bo")
+    set_disk_fault(:full)
+    expect claim_as(bo, "d").status() == 507
+    expect_shows_only_reset(retrier.post("/resets", plan))
+  })
 }

@@ -84,7 +84,7 @@ spec fn is_proposal(state: State, id: Str, setter: Str, plan: Plan) -> Bool {
 }
 
 fn propose(caller: SignedIn<Text>, request: Request, new: NewReset) -> Response {
-  database.write(request, caller, (state, tx) => {
+  kept = database.write(request, caller, (state, tx) => {
     claim if (old state).is_valid() {
       succeeds == planning.can_propose(old state, tx.user_id, new.lines)
     }
@@ -101,8 +101,22 @@ fn propose(caller: SignedIn<Text>, request: Request, new: NewReset) -> Response 
 
     // This is the saved reset that the claim above asks for.
     prove (old state).resets.row(id) is none and is_proposal(state, id, tx.user_id, new.lines)
-    Created(view(state, id)).respond()
+
+    // This reply is kept for a repeat, and with its lines it could be over `max_kept_response`.
+    Created(ResetView { ..view(state, id), lines: Plan() }).respond()
   })
+
+  // A repeat has the same body as the first request, and so the same lines.
+  with_lines(kept, new.lines)
+}
+
+fn with_lines(kept: Response, lines: Plan) -> Response {
+  body = kept.bytes()?.utf8() else panic("a proposal's reply is JSON, with no token")
+
+  // allow(mass-assignment): this reads our own reply, and saves nothing.
+  shown = json.try_decode<ResetView>(body) else panic("a proposal's reply is a ResetView")
+  whole = Created(ResetView { ..shown, lines }).respond()
+  if kept.is_repeat { whole.as_repeat() } else { whole }
 }
 
 fn withdraw(caller: SignedIn<Text>, request: Request, id: Str) -> Response {
