@@ -1,6 +1,8 @@
 // Reading the lists of days and resets a page at a time.
 import server/scenarios { kill, Reply, start }
-import ./gym { add_row, cancel_day, head, hire, make_day, propose_as, refusal, with_server }
+import ./gym {
+  add_row, cancel_day, head, hire, make_day, naming, propose_as, put_in, refusal, with_server,
+}
 
 // The names of a page's days, or the ids of its resets.
 fn keys_in(page: Reply, list: Str) -> List<Text> {
@@ -83,5 +85,123 @@ test "a page's next outlasts a restart, and the items around it" with scenarios 
     for name in ["tue", "wed"] { expect cancel_day(name).status() == 204 }
     emptied = head().get("/days?limit=1&from={of_days}")
     expect emptied.status() == 200 and emptied.body == `{"days":[],"next":null}`
+  })
+}
+
+// ## Generated runs
+
+table Listing      | list: Str | status: Str | verb: Str {
+  open_days        | "days"    | "open"      | ""
+  approved_days    | "days"    | "approved"  | "approve"
+  cancelled_days   | "days"    | "cancelled" | "cancel"
+  pending_resets   | "resets"  | "pending"   | ""
+  approved_resets  | "resets"  | "approved"  | "approve"
+  rejected_resets  | "resets"  | "rejected"  | "reject"
+  withdrawn_resets | "resets"  | "withdrawn" | "withdraw"
+}
+
+fn Listing.get(self, from: Str, limit: Int = 50) -> Reply {
+  head().get("/{@list}?status={@status}&limit={limit}&from={from.percent_encode()}")
+}
+
+type Pick = Int where 0 <= it < 100
+type Limit = Int where 1 <= it <= 3
+type Damage = cut_end(Pick) | cut_start(Pick) | change(Pick, Char) | add(Text) | replace(Text)
+
+fn Damage.applied_to(self, next: Str) -> Text {
+  match self {
+    :cut_end(at) => next[..at % next.size]
+    :cut_start(at) => next[at % next.size..]
+    :change(at, to) => "{next[..at % next.size]}{to}{next[at % next.size + 1..]}"
+    :add(more) => next + more
+    :replace(other) => other
+  }
+}
+
+// An item joins the list that `add` names, and an undecided one moves to the one that `move` names.
+type Step = add(Listing, Pick) | move(Listing, Pick) | turn_page(Listing, Limit, Damage)
+
+// Where the reader of a list has got to.
+type Place { next: Text, last_seen: Text }
+
+// `items` has each day and reset, and the list that it's in.
+type Run { items: Map<Text, Listing> = Map(), places: Map<Listing, Place> = Map() }
+
+fn Run.keys_of(self, listing: Listing) -> List<Text> {
+  @items.keys().filter(key => @items[key] == listing).sorted()
+}
+
+fn Run.add_reset(edit self) -> Text {
+  line = "line-{@items.size}"
+  add_row([line])
+  id = propose_as(head(), [(line, "")])
+  @items[id] = :pending_resets
+  id
+}
+
+// Many of the names begin with others, so a name that's cut short is often another day's.
+fn Run.add_day(edit self, pick: Pick) -> Text {
+  var name = pick.to_radix(4)
+  while @items.has(name) { name += "-" }
+  expect make_day(name).status() == 201
+  @items[name] = :open_days
+  name
+}
+
+fn Run.move(edit self, key: Str, to: Listing) {
+  if to.verb == "" { return }
+  var body = ""
+  if to == :approved_days {
+    id = @add_reset()
+    expect put_in(head(), key, id).status() == 204
+    @items[id] = :approved_resets
+    body = naming([id])
+  }
+
+  expect head().post("/{to.list}/{key}/{to.verb}", body).status() == 204
+  @items[key] = to
+}
+
+fn Run.turn_page(edit self, listing: Listing, limit: Limit, damage: Damage) {
+  place = @places.swap_remove(listing) else Place { next: "", last_seen: "" }
+  unseen = @keys_of(listing).filter(key => key > place.last_seen)
+  page = listing.get(place.next, limit)
+  expect keys_in(page, listing.list) == unseen.first_items(limit)
+  expect (next_in(page) is none) == (unseen.size <= limit)
+
+  next = next_in(page) else return
+  @places[listing] = Place { next, last_seen: unseen[limit - 1] }
+  damaged = damage.applied_to(next)
+  if damaged != "" and damaged != next { expect_bad_from(listing.get(damaged)) }
+  for other in Listing.all {
+    if other != listing { expect_bad_from(other.get(next)) }
+  }
+}
+
+fn Run.take_step(edit self, step: Step) {
+  match step {
+    :add(listing, pick) => {
+      key = if listing.list == "days" { @add_day(pick) } else { @add_reset() }
+      @move(key, listing)
+    }
+    :move(listing, pick) => {
+      undecided = @keys_of(if listing.list == "days" { :open_days } else { :pending_resets })
+      if not undecided.is_empty() { @move(undecided[pick % undecided.size], listing) }
+    }
+    :turn_page(listing, limit, damage) => @turn_page(listing, limit, damage)
+  }
+}
+
+test "a page carries on from its next as the lists change, and any other from is refused" (
+  steps: [Step; 50],
+) with scenarios {
+  set_time_limit(5m)
+  with_server(() => {
+    var run = Run {}
+    for listing in Listing.all {
+      for at in 0..4 { run.take_step(:add(listing, 7 * at + Int(listing))) }
+    }
+
+    for step in steps { run.take_step(step) }
   })
 }
