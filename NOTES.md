@@ -17,6 +17,7 @@ None.
 11. A day's preview tells the truth: a nonempty open day, named rightly, is approved exactly when it shows no clash and no blocking band.
 12. A handover changes no route, and no other line's holder.
 13. A setter who repeats an accepted proposal under its key learns that reset's id, and no second reset is made.
+14. A page carries on from where the caller's `next` left off, or is refused. Paging shows, exactly once, each item that stays in the list throughout.
 
 ## Other rules
 - A band that's already under its minimum blocks only a reset or a day that leaves it with fewer routes than it had.
@@ -32,5 +33,6 @@ None.
 - Claiming a line that you hold, linking lines that are neighbors, and parting lines that aren't, all succeed and change nothing.
 - A lost token is replaced by removing the setter and adding them again, which releases their claims. The head setter's is replaced by restarting with a new `HEAD_TOKEN`.
 - A removed setter's writes and new requests stop at once, but a read that had begun may finish.
+- A page's `next` doesn't expire, and any setter may use it. The server doesn't record which it gave, so it takes one that's rightly formed for any item that has ever been in that list.
 - Days and decided resets are kept for good, with no limit, and a reset stays under its setter's name. Setters are trusted staff, and have no quota on claims or resets.
 - A gym has at most 2,000 lines, a line at most 32 neighbors, and a request's body at most 1 MiB.

@@ -67,6 +67,7 @@ To put it up as part of a setting day instead of approving it alone:
 - **Names** have 1 to 64 of `a-z`, `0-9`, `-` and `_`. The head setter is a setter too, named `head`.
 - **Grades** are 0 to 17, for V0 to V17. The bands are `beginner` (0-2), `intermediate` (3-5), `advanced` (6-8) and `expert` (9-17).
 - **Colors** are red, orange, yellow, green, teal, blue, purple, pink, brown, black, gray and white.
+- **A page's `next`** still works after a restart, with another `limit`, and once the items around it have left the list. A missing or empty `from` gives the first page. One that this list, with this `status`, could never have given gets 400 `bad_request`, with `field` "from".
 - **A handover** is refused with the first of these that applies: 400 for a missing or misspelled `to`, 404 for a line that's unknown or unclaimed, 403 `not_yours` for anyone but its holder, even the head setter, 404 for an unknown setter, and 409 `in_pending_reset`.
 - **A reset's `day`** is its open day, or the day that it went up with, or else null.
 - **A day's `preview`** is the wall as the day would leave it now, and is null unless the day is open. `clashes` has the first 200 pairs of neighbors that would share a color, as `{line, other, color}` in name order, and `clash_count` counts them all. `bands` has each band's `name` and `minimum`, its count of `routes` today and `after` the day, and whether it `blocks` the approval.
@@ -142,6 +143,7 @@ A server that refused everything would keep those rules, so the ones below are p
 - That tokens are never saved or logged, and that no reply to anyone else depends on a setter's token.
 - That a request is read and answered correctly, including each refusal's code and which obstacle is named, and that valid requests to add or remove a setter or to change the layout are accepted. Generated runs make every kind of change on both the server and a plain model of a four-line gym, and compare what they show after each.
 - Which clashes and bands a preview names, its counts, and the order of its clashes and of a day's resets. The generated runs compare those too.
+- That a page carries on from its `next`, and that a bad `from` is refused. Generated runs page through every list while it changes, and try each `next` damaged, and on the other lists.
 - That a repeated write gets its first reply and isn't done twice, and that a new setter inherits no idempotency keys from a removed one with their name. Generated runs repeat every kind of write at many sizes, and test/full_memory.stet repeats proposals on the built server until its memory is full.
 - That requests made at the same time take effect one after another, and that a crash or a disk fault leaves a reset or a day all up or all down, and a handed line with its old holder or its new.
-- The limits on size. test/largest.stet resets a wall of 2,000 lines on the built server, puts up days of 2,000 resets, hands every line over, and sends it bodies of 1 MiB and of one byte more.
+- The limits on size. test/largest.stet resets a wall of 2,000 lines on the built server, puts up days of 2,000 resets, pages through them, hands every line over, and sends it bodies of 1 MiB and of one byte more.

@@ -8,3 +8,5 @@ limits src/main.stet
   may edit ($DATA or data) including $MORE_DATA
   // The proofs of the rules have to cover every route.
   nobody may use saved_state.Tx.skip_proof
+  // It starts a list again at a cursor that it doesn't know, so no caller's `from` may reach it.
+  only src/paging may use store.Iter.page

@@ -5,7 +5,7 @@ import server/http { Created, Reply, Request, Response, SignedIn, Staff }
 import server/saved_state { Tx }
 import server/verbs { Verbs }
 import ./access
-import ./resets { PageSize }
+import ./paging { PageSize }
 import ./scheduling { is_in, is_open }
 import ./state { database, Day, DayStatus, head_role, Name, State }
 import ./wall { Preview }
@@ -30,9 +30,21 @@ data Wanted is http.Query { status: DayStatus = :open, from: Text = "", limit: P
 fn list(_: SignedIn<Text>, request: Request, wanted: Wanted) -> SummaryPage {
   database.read(request, state => {
     rows = state.days.all_with_key(it => it.status, wanted.status.name)
-    page = rows.page(wanted.from, wanted.limit, (name, day) => Summary { name, status: day.status })
+    page = paging.page(
+      rows,
+      "{wanted.status}-days",
+      wanted.from,
+      wanted.limit,
+      name => has_been(state, name, wanted.status),
+      (name, day) => Summary { name, status: day.status },
+    )
     SummaryPage { days: page.items, next: page.next }
   })
+}
+
+// A day starts out open, is decided at most once, and is never removed.
+fn has_been(state: State, name: Str, status: DayStatus) -> Bool {
+  state.days.get(name) is some(day) and (status == :open or day.status == status)
 }
 
 data DayView { name: Text, status: DayStatus, resets: List<Text>, preview: Preview? }

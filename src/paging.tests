@@ -88,6 +88,27 @@ test "a page's next outlasts a restart, and the items around it" with scenarios 
   })
 }
 
+// Another gym's server could give these.
+test "a page is refused if its from marks an item that was never in the list" with scenarios {
+  with_server(() => {
+    ids = set_up_lists()
+    expect marker("open-days", "thu") == next_after_two("days")
+    expect marker("pending-resets", ids[1]) == next_after_two("resets")
+    expect cancel_day("mon").status() == 204
+    expect head().post("/resets/{ids[0]}/reject", "").status() == 204
+    for (list, status, key) in [
+      ("days", "open", "sat"),
+      ("days", "approved", "mon"),
+      ("days", "cancelled", "thu"),
+      ("resets", "pending", "0123456789abcdef0123456789abcdef"),
+      ("resets", "withdrawn", ids[0][..]),
+      ("resets", "rejected", ids[1][..]),
+    ] {
+      expect_bad_from(head().get("/{list}?status={status}&from={marker("{status}-{list}", key)}"))
+    }
+  })
+}
+
 // ## Generated runs
 
 table Listing      | list: Str | status: Str | verb: Str {

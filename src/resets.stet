@@ -4,6 +4,7 @@ import json { Json }
 import server/http { Created, Reply, Request, Response, SignedIn, Staff }
 import server/verbs { Verbs }
 import ./access
+import ./paging { PageSize }
 import ./planning
 import ./refusals { Refusal }
 import ./state { database, head_role, Name, Plan, Reset, State, Status }
@@ -25,25 +26,36 @@ Summary is Json { writes_null = true }
 data SummaryPage { resets: List<Summary>, next: Text? }
 SummaryPage is Json { writes_null = true }
 
-pub type PageSize = Int where 1 <= it <= 200
 data Wanted is http.Query { status: Status = :pending, from: Text = "", limit: PageSize = 50 }
 
 // Ids are in the order of their proposals, so the oldest comes first.
 fn list(_: SignedIn<Text>, request: Request, wanted: Wanted) -> SummaryPage {
   database.read(request, state => {
     rows = state.resets.all_with_key(it => it.status, wanted.status.name)
-    page = rows.page(wanted.from, wanted.limit, (id, reset) => {
-      Summary {
-        id,
-        setter: reset.setter,
-        status: reset.status,
-        proposed_at: reset.proposed_at,
-        day: reset.day,
-      }
-    })
+    page = paging.page(
+      rows,
+      "{wanted.status}-resets",
+      wanted.from,
+      wanted.limit,
+      id => has_been(state, id, wanted.status),
+      (id, reset) => {
+        Summary {
+          id,
+          setter: reset.setter,
+          status: reset.status,
+          proposed_at: reset.proposed_at,
+          day: reset.day,
+        }
+      },
+    )
 
     SummaryPage { resets: page.items, next: page.next }
   })
+}
+
+// A reset starts out pending, is decided at most once, and is never removed.
+fn has_been(state: State, id: Str, status: Status) -> Bool {
+  state.resets.read(id, reset => status == :pending or reset.status == status) == true
 }
 
 // `obstacle` is why a pending reset would be refused if it were approved now.

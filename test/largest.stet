@@ -19,6 +19,7 @@ const max_idempotency_keys = 100_000
 data Handover is Json { to: Text }
 data Line is Json { name: Text, neighbors: List<Text>, route: Route?, claimed_by: Text? }
 data Wall is Json { lines: List<Line> }
+data ResetPage is Json { resets: List<Proposed>, next: Text? }
 data Approval is Json { resets: List<Text> }
 data Clash is Json { line: Text, other: Text }
 data Preview is Json { clashes: List<Clash>, clash_count: Int }
@@ -186,6 +187,18 @@ fn hand_over_all(head: web.Client, url: Url) {
   send(head, "DELETE", "/setters/{to}")
 }
 
+// Reads the approved resets in the largest pages.
+fn page_through(head: web.Client, count: Int) {
+  var ids = List<Text>(), from = ""
+  while ids.size <= count {
+    page = head.get_json<ResetPage>("/resets?status=approved&limit=200&from={from}")
+    ids.append(page.resets.map(reset => copy reset.id))
+    from = page.next else break
+  }
+
+  if ids.size != count or Set.of(ids).size != count { panic("paging didn't show each reset once") }
+}
+
 fn main() {
   url = settings.url("URL") else panic("URL isn't set")
   var server = start()
@@ -197,6 +210,7 @@ fn main() {
   run_first_days(head, url)
   link_fully(head)
   run_largest_days(head, url)
+  page_through(head, 2 * line_count)
   send_largest_body(ann)
   reuse_busiest_name(head, url)
   hand_over_all(head, url)
