@@ -33,7 +33,7 @@ fn propose(setter: web.Client, body: Str, key: Str? = none) -> web.Response {
 }
 
 fn id_in(reply: web.Response) -> Text {
-  if reply.status != 201 { panic("a proposal was refused") }
+  if reply.status != 201 { panic("a proposal was refused with {reply.status}") }
   reply.parse_json<Proposed>().id
 }
 
@@ -43,20 +43,29 @@ fn withdraw(setter: web.Client, proposal: web.Response) {
 
 fn check_repeat(setter: web.Client, body: Str, key: Str, first: web.Response) {
   repeat = propose(setter, body, key)
-  if repeat.status != 201 or repeat.body != first.body { panic("a repeat missed its first reply") }
+  if repeat.status != 201 or repeat.body != first.body {
+    panic("a repeat got {repeat.status}, and not its first reply")
+  }
 }
 
 fn pending_ids(head: web.Client) -> List<Text> {
   head.get_json<Listed>("/resets").resets.map(reset => copy reset.id)
 }
 
-// Proposes and withdraws until there's no room, and then repeats the last that was accepted.
+// Proposes and withdraws until there's no room. At each level on the way, it repeats the last that
+// was accepted, and one whose body is as large as a body can be.
 fn fill_up(setter: web.Client, body: Str) {
+  largest = body.pad_end(1 << 20)
+  first = propose(setter, largest, "largest")
+  withdraw(setter, first)
+
   var last = propose(setter, body, "0")
   for key in 1..2_000 {
     withdraw(setter, last)
     reply = propose(setter, body, "{key}")
-    if reply.status == 507 { return check_repeat(setter, body, "{key - 1}", last) }
+    check_repeat(setter, largest, "largest", first)
+    check_repeat(setter, body, "{key - 1}", last)
+    if reply.status == 507 { return }
     last = reply
   }
 
