@@ -78,6 +78,8 @@ To put it up as part of a setting day instead of approving it alone:
   - A write that was refused doesn't use up its key, so its repeat is tried afresh.
   - A setter who is removed and added again starts with no keys, so a write that they repeat from before is done afresh.
   - For a day after an upgrade, a repeat gets 409 `already_done` if the earlier version didn't keep its reply. That's a proposal whose reply was over 2,000 bytes, made while memory was half full.
+  - When memory is nearly full, a repeat whose body is over 64 KiB can get 503, unless it's a proposal that this version accepted. The approval of a day of 1,900 resets is that large. The key is kept, so send it again.
+  - An overloaded server can drop any request, or refuse it with 500, 503 or 507, as when dozens of large proposals arrive at once and memory is full. The key is kept then too.
 
 ## What's proved
 
@@ -144,6 +146,6 @@ A server that refused everything would keep those rules, so the ones below are p
 - That a request is read and answered correctly, including each refusal's code and which obstacle is named, and that valid requests to add or remove a setter or to change the layout are accepted. Generated runs make every kind of change on both the server and a plain model of a four-line gym, and compare what they show after each.
 - Which clashes and bands a preview names, its counts, and the order of its clashes and of a day's resets. The generated runs compare those too.
 - That a page carries on from its `next`, and that a bad `from` is refused. Generated runs page through every list while it changes, and try each `next` damaged, and on the other lists.
-- That a repeated write gets its first reply and isn't done twice, and that a new setter inherits no idempotency keys from a removed one with their name. Generated runs repeat every kind of write at many sizes, and test/full_memory.stet repeats proposals on the built server until its memory is full.
+- That a repeated write gets its first reply and isn't done twice, and that a new setter inherits no idempotency keys from a removed one with their name. Generated runs repeat every kind of write at many sizes, and test/full_memory.stet repeats proposals of up to 1 MiB on the built server, all the way until its memory is full.
 - That requests made at the same time take effect one after another, and that a crash or a disk fault leaves a reset or a day all up or all down, and a handed line with its old holder or its new.
 - The limits on size. test/largest.stet resets a wall of 2,000 lines on the built server, puts up days of 2,000 resets, pages through them, hands every line over, and sends it bodies of 1 MiB and of one byte more.

@@ -1,7 +1,17 @@
 // Every write, sent again under its idempotency key.
+import keys { Keys }
+import settings
 import tasks
+import server/http { Request, SignedIn }
+import server/saved_state
 import server/scenarios { power_loss, Reply, served_routes, set_disk_fault, start, TestClient }
-import ./gym { add_row, claim_as, head, hire, keyed, named, naming, plan_of, refusal, with_server }
+import server/verbs { Verbs }
+import ./access
+import ./gym {
+  add_row, claim_as, head, head_token, hire, keyed, named, naming, plan_of, refusal, with_server,
+}
+import ./main
+import ./state { database }
 
 // A write that was accepted. `route` is written as in "PUT /lines/:name/claim".
 type Sent { client: TestClient, route: Text, method: Text, path: Text, body: Text, reply: Reply }
@@ -132,6 +142,47 @@ test "a proposal's key can't be used for other lines" with scenarios {
     first = retrier.post("/resets", plan)
     expect refusal(retrier.post("/resets", plan_of([("a", "red V1")]))) == "409 key_reused"
     expect_shows_only_reset(first)
+  })
+}
+
+// Stands in for the earlier version, which kept a proposal's key with its whole body and reply.
+fn serve_as_before() {
+  token = Keys.get("HEAD_TOKEN") else panic("HEAD_TOKEN isn't set")
+  port = settings.port("PORT") else panic("PORT isn't set")
+  with saved_state.Store = database.open() {
+    http.serve(
+      "127.0.0.1",
+      port,
+      http.Config {},
+      request => access.sign_in(request, token),
+      http.json_errors,
+      router => router.write("POST /resets", (caller: SignedIn<Text>, request: Request) => {
+        database.write(request, caller, (_, _) => http.json(201, earlier_reply))
+      }),
+      store: database.upkeep(),
+    )
+  }
+}
+
+const earlier_reply = `{"id":"1","setter":"head","status":"pending",`
+  + `"proposed_at":"2027-03-01T09:00:00.001Z","day":null,"lines":{"a":null},"obstacle":null}`
+
+fn either_version() -> u8 {
+  if Env.get("VERSION") != "earlier" { return main.main() }
+  serve_as_before() catch _ { return 1 }
+  0
+}
+
+test "a proposal's key outlasts an upgrade" with scenarios {
+  scenarios.run(either_version, settings: ["HEAD_TOKEN={head_token}", "VERSION=earlier"], () => {
+    (retrier, plan) = (keyed(head(), "k"), plan_of([("a", "")]))
+    first = retrier.post("/resets", plan)
+
+    start(["VERSION=this"])
+    expect refusal(retrier.post("/resets", plan_of([("b", "")]))) == "409 key_reused"
+    repeat = retrier.post("/resets", plan)
+    expect repeat.status() == 201 and repeat.body == first.body
+    expect head().get("/resets").int_at("resets.size") == 0
   })
 }
 

@@ -1,6 +1,8 @@
 // The routes for resets. planning.stet makes their changes.
+import codec
 import error
 import json { Json }
+import sha256
 import server/http { Created, Reply, Request, Response, SignedIn, Staff }
 import server/verbs { Verbs }
 import ./access
@@ -95,8 +97,11 @@ spec fn is_proposal(state: State, id: Str, setter: Str, plan: Plan) -> Bool {
     and identical(reset.plan, plan)
 }
 
-fn propose(caller: SignedIn<Text>, request: Request, new: NewReset) -> Response {
-  kept = database.write(request, caller, (state, tx) => {
+fn propose(caller: SignedIn<Text>, request: Request, body: http.Body, new: NewReset) -> Response {
+  // When memory is nearly full, the store refuses a large body before it looks at the key. So it's
+  // shown a digest, which tells a repeat from another request just as well.
+  digest = codec.hex(sha256.sha256(body.bytes))
+  kept = database.write(request.with_body(digest), caller, (state, tx) => {
     claim if (old state).is_valid() {
       succeeds == planning.can_propose(old state, tx.user_id, new.lines)
     }
@@ -116,7 +121,12 @@ fn propose(caller: SignedIn<Text>, request: Request, new: NewReset) -> Response 
 
     // This reply is kept for a repeat, and with its lines it could be over `max_kept_response`.
     Created(ResetView { ..view(state, id), lines: Plan() }).respond()
-  })
+  }) catch refusal {
+    if refusal.client_code() != "key_reused" { fail refusal }
+
+    // An earlier version saved its keys with the whole body, so this may still be a repeat.
+    database.write(request, caller, (_, _) => fail refusal)
+  }
 
   // A repeat has the same body as the first request, and so the same lines.
   with_lines(kept, new.lines)
