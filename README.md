@@ -44,18 +44,18 @@ To put it up as part of a setting day instead of approving it alone:
 | `GET /lines`, `GET /lines/:name` | any setter | Shows `neighbors`, `route` and `claimed_by` |
 | `POST /lines` `{name}` | head | Adds a bare line |
 | `DELETE /lines/:name` | head | Removes a line that's bare and unclaimed |
-| `PUT`, `DELETE /lines/:name/neighbors/:other` | head | Makes two lines neighbors of each other, or parts them |
-| `PUT /lines/:name/claim` | any setter | Claims a line |
+| `PUT`, `DELETE /lines/:name/neighbors/:other` | head | Makes two lines neighbors of each other, unless their routes share a color, or parts them. Either succeeds if it's already so |
+| `PUT /lines/:name/claim` | any setter | Claims a line. This succeeds if they already hold it |
 | `DELETE /lines/:name/claim` | its holder, or head | Releases a line that isn't in a pending reset |
 | `POST /lines/:name/handover` `{to}` | its holder | Makes the setter named `to` its holder, unless the line is in a pending reset. Handing it to yourself changes nothing |
 | `GET /bands` | any setter | Shows each band's grades, `minimum` and count of `routes` |
-| `PUT /bands/:band` `{minimum}` | head | Chooses a minimum, which starts at 0 |
-| `POST /resets` `{lines}` | any setter | Proposes a reset of lines that they've claimed |
+| `PUT /bands/:band` `{minimum}` | head | Chooses a minimum, which starts at 0, and may be more than the wall has |
+| `POST /resets` `{lines}` | any setter | Proposes a reset of lines that they've claimed, and that are in no other pending reset |
 | `GET /resets?status=&limit=&from=` | any setter | Lists `pending` (the default), `approved`, `rejected` or `withdrawn` resets, oldest first. For more, pass `next` as `from` |
 | `GET /resets/:id` | any setter | Shows a reset. Its `obstacle` is why it would be refused if it were approved now |
 | `POST /resets/:id/approve` | head | Puts it up, and releases its lines, unless it's in an open day |
 | `POST /resets/:id/reject` | head | Turns it down |
-| `POST /resets/:id/withdraw` | its setter | Takes it back |
+| `POST /resets/:id/withdraw` | its setter | Takes it back. To change a reset, or to hand over one of its lines, withdraw it first |
 | `POST /days` `{name}` | head | Makes an empty open day, under a name that no day has had |
 | `GET /days?status=&limit=&from=` | any setter | Lists `open` (the default), `approved` or `cancelled` days by name, paged like resets |
 | `GET /days/:name` | any setter | Shows its `status`, its `resets`, oldest first, and its `preview` |
@@ -67,19 +67,29 @@ To put it up as part of a setting day instead of approving it alone:
 - **Names** have 1 to 64 of `a-z`, `0-9`, `-` and `_`. The head setter is a setter too, named `head`.
 - **Grades** are 0 to 17, for V0 to V17. The bands are `beginner` (0-2), `intermediate` (3-5), `advanced` (6-8) and `expert` (9-17).
 - **Colors** are red, orange, yellow, green, teal, blue, purple, pink, brown, black, gray and white.
+- **Colors and minimums** are judged when a reset is approved, and not when it's proposed. If its approval is refused, it's still pending, and can be approved later. A band that's already under its minimum blocks only a reset or a day that leaves it with fewer routes than it had.
 - **A page's `next`** still works after a restart, with another `limit`, and once the items around it have left the list. A missing or empty `from` gives the first page. One that this list, with this `status`, could never have given gets 400 `bad_request`, with `field` "from".
 - **A handover** is refused with the first of these that applies: 400 for a missing or misspelled `to`, 404 for a line that's unknown or unclaimed, 403 `not_yours` for anyone but its holder, even the head setter, 404 for an unknown setter, and 409 `in_pending_reset`.
 - **A reset's `day`** is its open day, or the day that it went up with, or else null.
 - **A day's `preview`** is the wall as the day would leave it now, and is null unless the day is open. `clashes` has the first 200 pairs of neighbors that would share a color, as `{line, other, color}` in name order, and `clash_count` counts them all. `bands` has each band's `name` and `minimum`, its count of `routes` today and `after` the day, and whether it `blocks` the approval.
 - **A day's approval** is refused with the first of these that applies: `not_open`, `day_changed`, `empty_day`, `same_color` and `below_minimum`.
 - **A refusal** has a code and a message, as in `{"error": "same_color", "message": "cave-1 and cave-2 would be neighbors with the same color"}`. The codes for 409 are `same_color`, `below_minimum`, `already_claimed`, `not_claimed`, `in_pending_reset`, `not_pending`, `in_day`, `not_open`, `day_changed`, `empty_day`, `line_in_use`, `name_taken`, `too_many_lines` and `too_many_neighbors`.
-- **To retry a write safely,** send an `Idempotency-Key` header. A key lasts a day, and a setter may use 100,000 in that time. A different request under a used key gets 409 `key_reused`. A repeat gets the first reply, whatever its size and however full the server is, so a proposal's shows the `status` and `obstacle` that it had then. The exceptions are these:
+- **To retry a write safely,** send an `Idempotency-Key` header. A different request under a used key gets 409 `key_reused`. A repeat gets the first reply, whatever its size and however full the server is, so a proposal's shows the `status` and `obstacle` that it had then. The exceptions are these:
   - A repeat of `POST /setters` gets 409 `already_done`, since a token is shown only once.
   - A write that was refused doesn't use up its key, so its repeat is tried afresh.
   - A setter who is removed and added again starts with no keys, so a write that they repeat from before is done afresh.
   - For a day after an upgrade, a repeat gets 409 `already_done` if the earlier version didn't keep its reply. That's a proposal whose reply was over 2,000 bytes, made while memory was half full.
   - When memory is nearly full, a repeat whose body is over 64 KiB can get 503, unless it's a proposal that this version accepted. The approval of a day of 1,900 resets is that large. The key is kept, so send it again.
   - An overloaded server can drop any request, or refuse it with 500, 503 or 507, as when dozens of large proposals arrive at once and memory is full. The key is kept then too.
+
+## Limits
+
+- A gym has at most 2,000 lines. One more gets 409 `too_many_lines`.
+- A line has at most 32 neighbors. One more gets 409 `too_many_neighbors`.
+- A request's body has at most 1 MiB. A larger one gets 413.
+- A page of resets or days has 50 unless `limit` asks for another number, and 200 at most.
+- An idempotency key lasts 24 hours, and a setter may use 100,000 in that time.
+- History is limited only by the server's memory, since days and decided resets are kept there for good. About 700 resets of 1,900 lines fill 256 MB, and writes then get 507. Setters are trusted staff, and have no quota on claims or resets.
 
 ## What's proved
 
