@@ -42,3 +42,30 @@ test "a line has at most 32 neighbors" with scenarios {
     expect neighbors_of("line-33") == "[]"
   })
 }
+
+test "a line with 32 neighbors can be linked to one of them, or to another once one is gone"
+    with scenarios {
+  with_server(() => {
+    add_row(["hub"])
+    for i in 1..=33 { add_row(["n{i}"]) }
+    for i in 1..=32 { expect join("hub", "n{i}").status() == 204 }
+    expect join("hub", "n1").status() == 204
+    expect refusal(join("hub", "n33")) == "409 too_many_neighbors"
+
+    expect head().delete("/lines/n1").status() == 204
+    expect join("hub", "n33").status() == 204
+    expect head().get("/lines/hub").int_at("neighbors.size") == 32
+  })
+}
+
+test "a gym has at most 2,000 lines at a time" with scenarios {
+  set_time_limit(2m)
+  with_server(() => {
+    for i in 0..2_000 { add_row(["l{i}"]) }
+    expect refusal(head().post("/lines", named("extra"))) == "409 too_many_lines"
+    expect refusal(head().post("/lines", named("l0"))) == "409 name_taken"
+
+    expect head().delete("/lines/l0").status() == 204
+    expect head().post("/lines", named("extra")).status() == 201
+  })
+}

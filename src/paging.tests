@@ -88,6 +88,28 @@ test "a page's next outlasts a restart, and the items around it" with scenarios 
   })
 }
 
+test "a page has 50 items unless it's asked, and another setter may use its next" with scenarios {
+  with_server(() => {
+    ann = hire("ann")
+    names = List.filled_by(51, day => "d{day.zero_pad(2)}")
+    for name in names { expect make_day(name).status() == 201 }
+    first = head().get("/days")
+    expect keys_in(first, "days") == names[..50]
+
+    rest = ann.get("/days?from={first.text_at("next")}")
+    expect keys_in(rest, "days") == ["d50"] and next_in(rest) is none
+  })
+}
+
+// A `next` doesn't expire, so callers may still hold this one.
+test "a next keeps its spelling" with scenarios {
+  with_server(() => {
+    for name in four_days { expect make_day(name).status() == 201 }
+    expect keys_in(head().get("/days?from=open-days.thu.21f27d82"), "days") == ["tue", "wed"]
+    expect next_after_two("days") == "open-days.thu.21f27d82"
+  })
+}
+
 // Another gym's server could give these.
 test "a page is refused if its from marks an item that was never in the list" with scenarios {
   with_server(() => {

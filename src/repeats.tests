@@ -4,11 +4,14 @@ import settings
 import tasks
 import server/http { Request, SignedIn }
 import server/saved_state
-import server/scenarios { power_loss, Reply, served_routes, set_disk_fault, start, TestClient }
+import server/scenarios {
+  power_loss, Reply, served_routes, set_disk_fault, start, TestClient, wait,
+}
 import server/verbs { Verbs }
 import ./access
 import ./gym {
-  add_row, claim_as, head, head_token, hire, keyed, named, naming, plan_of, refusal, with_server,
+  add_row, claim_as, head, head_token, hire, holder_of, keyed, named, naming, plan_of, refusal,
+  with_server,
 }
 import ./main
 import ./state { database }
@@ -215,5 +218,62 @@ test "a proposal's repeat is answered while the disk is full" with scenarios {
     set_disk_fault(:full)
     expect claim_as(bo, "d").status() == 507
     expect_shows_only_reset(retrier.post("/resets", plan))
+  })
+}
+
+// Returns Ann and Bo, in a gym whose one line, a, is bare and unclaimed.
+fn set_up_one_line() -> (TestClient, TestClient) {
+  add_row(["a"])
+  (hire("ann"), hire("bo"))
+}
+
+test "a write that's refused doesn't use up its key" with scenarios {
+  with_server(() => {
+    (ann, _) = set_up_one_line()
+    (retrier, plan) = (keyed(ann, "k"), plan_of([("a", "red V1")]))
+    expect refusal(retrier.post("/resets", plan)) == "409 not_claimed"
+    expect claim_as(ann, "a").status() == 204
+
+    first = retrier.post("/resets", plan)
+    repeat = retrier.post("/resets", plan)
+    expect first.status() == 201 and repeat.body == first.body
+    expect_shows_only_reset(repeat)
+  })
+}
+
+test "each setter has their own keys" with scenarios {
+  with_server(() => {
+    (ann, bo) = set_up_one_line()
+    expect claim_as(keyed(ann, "k"), "a").status() == 204
+    expect refusal(claim_as(keyed(bo, "k"), "a")) == "409 already_claimed"
+    expect ann.delete("/lines/a/claim").status() == 204
+    for setter in [bo, ann] { expect claim_as(keyed(setter, "k"), "a").status() == 204 }
+    expect holder_of("a") == "bo"
+  })
+}
+
+test "a proposal can't use another write's key, or its own with one more byte" with scenarios {
+  with_server(() => {
+    (ann, _) = set_up_one_line()
+    plan = plan_of([("a", "red V1")])
+    expect claim_as(keyed(ann, "k"), "a").status() == 204
+    expect refusal(keyed(ann, "k").post("/resets", plan)) == "409 key_reused"
+    expect head().get("/resets").int_at("resets.size") == 0
+
+    expect keyed(ann, "p").post("/resets", plan).status() == 201
+    expect refusal(keyed(ann, "p").post("/resets", plan + " ")) == "409 key_reused"
+  })
+}
+
+test "a key lasts 24 hours from its first use" with scenarios {
+  with_server(() => {
+    (ann, _) = set_up_one_line()
+    expect claim_as(keyed(ann, "k"), "a").status() == 204
+    expect ann.delete("/lines/a/claim").status() == 204
+
+    wait(23h)
+    expect claim_as(keyed(ann, "k"), "a").status() == 204 and holder_of("a") == ""
+    wait(2h)
+    expect claim_as(keyed(ann, "k"), "a").status() == 204 and holder_of("a") == "ann"
   })
 }
