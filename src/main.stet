@@ -16,13 +16,10 @@ import ./claims
 import ./days
 import ./lines
 import ./refusals
+import ./repeats { max_kept_response }
 import ./resets
 import ./setters
 import ./state { database, head_role }
-
-// Once memory is half full, the store keeps no larger reply than this for a repeat. Holding it to
-// that at all times means that a write whose reply is too large fails its tests too.
-const max_kept_response = 2_000
 
 fn add_routes(edit router: http.Router<Text>) {
   setters.add_routes(edit router)

@@ -1,14 +1,13 @@
 // The routes for resets. planning.stet makes their changes.
-import codec
 import error
 import json { Json }
-import sha256
-import server/http { Created, Reply, Request, Response, SignedIn, Staff }
+import server/http { Request, Response, SignedIn, Staff }
 import server/verbs { Verbs }
 import ./access
 import ./paging { PageSize }
 import ./planning
 import ./refusals { Refusal }
+import ./repeats
 import ./state { database, head_role, Name, Plan, Reset, State, Status }
 
 pub fn add_routes(edit router: http.Router<Text>) {
@@ -61,7 +60,7 @@ fn has_been(state: State, id: Str, status: Status) -> Bool {
 }
 
 // `obstacle` is why a pending reset would be refused if it were approved now.
-data ResetView {
+pub data ResetView {
   id: Text,
   setter: Text,
   status: Status,
@@ -71,7 +70,7 @@ data ResetView {
   obstacle: Refusal?,
 }
 
-ResetView is Json { writes_null = true }
+pub ResetView is Json { writes_null = true }
 
 fn view(state: State, id: Str) -> ResetView {
   reset = planning.find(state, id)
@@ -98,10 +97,7 @@ spec fn is_proposal(state: State, id: Str, setter: Str, plan: Plan) -> Bool {
 }
 
 fn propose(caller: SignedIn<Text>, request: Request, body: http.Body, new: NewReset) -> Response {
-  // When memory is nearly full, the store refuses a large body before it looks at the key. So it's
-  // shown a digest, which tells a repeat from another request just as well.
-  digest = codec.hex(sha256.sha256(body.bytes))
-  kept = database.write(request.with_body(digest), caller, (state, tx) => {
+  repeats.write_proposal(request, caller, body, new.lines, (state, tx) => {
     claim if (old state).is_valid() {
       succeeds == planning.can_propose(old state, tx.user_id, new.lines)
     }
@@ -118,27 +114,8 @@ fn propose(caller: SignedIn<Text>, request: Request, body: http.Body, new: NewRe
 
     // This is the saved reset that the claim above asks for.
     prove (old state).resets.row(id) is none and is_proposal(state, id, tx.user_id, new.lines)
-
-    // This reply is kept for a repeat, and with its lines it could be over `max_kept_response`.
-    Created(ResetView { ..view(state, id), lines: Plan() }).respond()
-  }) catch refusal {
-    if refusal.client_code() != "key_reused" { fail refusal }
-
-    // An earlier version saved its keys with the whole body, so this may still be a repeat.
-    database.write(request, caller, (_, _) => fail refusal)
-  }
-
-  // A repeat has the same body as the first request, and so the same lines.
-  with_lines(kept, new.lines)
-}
-
-fn with_lines(kept: Response, lines: Plan) -> Response {
-  body = kept.bytes()?.utf8() else panic("a proposal's reply is JSON, with no token")
-
-  // allow(mass-assignment): this reads our own reply, and saves nothing.
-  shown = json.try_decode<ResetView>(body) else panic("a proposal's reply is a ResetView")
-  whole = Created(ResetView { ..shown, lines }).respond()
-  if kept.is_repeat { whole.as_repeat() } else { whole }
+    view(state, id)
+  })
 }
 
 fn withdraw(caller: SignedIn<Text>, request: Request, id: Str) -> Response {
