@@ -3,8 +3,8 @@ import server/access_test { Customer }
 import server/request_search
 import server/scenarios
 import ./gym {
-  add_row, approve_day, hand_over, head, hire, make_day, propose_as, put_in, put_minimum,
-  reset_wall, with_server,
+  add_row, approve_day, claim_as, hand_over_as, head, hire, make_day, propose_as, put_in_as,
+  put_minimum, reset_wall, with_server,
 }
 
 // Everyone works in one gym, so the test's two "customers" are just two crews of setters.
@@ -13,17 +13,17 @@ fn set_up_crew(name: Str) -> Customer {
   _ = head().delete("/setters/{name}-leaver")
   (left, right, late) = ("{name}-left", "{name}-right", "{name}-late")
   add_row([left, right, "{name}-spare", late])
-  expect head().put("/lines/{left}/claim", "").status() == 204
-  expect hand_over(head(), left, name).status() == 204
-  expect setter.put("/lines/{left}/claim", "").status() == 204
+  expect claim_as(head(), left).status() == 204
+  expect hand_over_as(head(), left, name).status() == 204
+  expect claim_as(setter, left).status() == 204
   reset_wall(setter, [(left, "blue V1"), (right, "red V4")])
   done = propose_as(setter, [(late, "teal V9")])
   expect make_day("{name}-done").status() == 201
-  expect put_in(setter, "{name}-done", done).status() == 204
+  expect put_in_as(setter, "{name}-done", done).status() == 204
   expect approve_day("{name}-done", [done]).status() == 204
   _ = put_minimum("beginner", 1)
   expect make_day("{name}-day").status() == 201
-  expect put_in(setter, "{name}-day", propose_as(setter, [(late, "pink V9")])).status() == 204
+  expect put_in_as(setter, "{name}-day", propose_as(setter, [(late, "pink V9")])).status() == 204
   _ = propose_as(setter, [(left, "red V1"), (right, "blue V4")])
   Customer {
     people: [head(), setter],

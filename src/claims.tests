@@ -1,8 +1,9 @@
 import tasks
 import server/scenarios { kill, start, TestClient }
 import ./gym {
-  add_row, approve_day, ask_approval, claim_as, hand_over, head, hire, holder_of, make_day, plan_of,
-  propose_as, put_in, refusal, reset_wall, resets_in, routes_shown, status_of, with_server,
+  add_row, approve_day, ask_approval, claim_as, hand_over_as, head, hire, holder_of, keyed,
+  make_day, plan_of, propose_as, put_in_as, refusal, reject_as, release_as, reset_wall, resets_in,
+  routes_shown, status_of, with_server, withdraw_as,
 }
 
 test "a line has one holder until they release it" with scenarios {
@@ -15,11 +16,11 @@ test "a line has one holder until they release it" with scenarios {
       expect refusal(claim_as(other, "a")) == "409 already_claimed"
     }
 
-    expect refusal(bo.delete("/lines/a/claim")) == "403 not_yours"
+    expect refusal(release_as(bo, "a")) == "403 not_yours"
     expect holder_of("a") == "ann"
 
-    expect ann.delete("/lines/a/claim").status() == 204
-    expect ann.delete("/lines/a/claim").status() == 404
+    expect release_as(ann, "a").status() == 204
+    expect release_as(ann, "a").status() == 404
     expect claim_as(bo, "a").status() == 204 and holder_of("a") == "bo"
   })
 }
@@ -29,7 +30,7 @@ test "the head setter can release a claim, and must before removing its line" wi
     add_row(["a"])
     expect claim_as(hire("ann"), "a").status() == 204
     expect refusal(head().delete("/lines/a")) == "409 line_in_use"
-    expect head().delete("/lines/a/claim").status() == 204
+    expect release_as(head(), "a").status() == 204
     expect head().delete("/lines/a").status() == 204
   })
 }
@@ -87,7 +88,7 @@ fn holders() -> List<Text> { ["a", "b", "c"].map(line => holder_of(line)) }
 test "a handover changes one line's holder and nothing else, and outlasts a crash" with scenarios {
   with_server(() => {
     (ann, _, cy) = set_up_shift()
-    expect hand_over(ann, "a", "bo").status() == 204
+    expect hand_over_as(ann, "a", "bo").status() == 204
     expect holders() == ["bo", "ann", ""] and routes_shown() == old_wall
 
     kill()
@@ -102,10 +103,10 @@ test "a handover changes one line's holder and nothing else, and outlasts a cras
 test "after a handover, the new holder has the say and the old one has none" with scenarios {
   with_server(() => {
     (ann, bo, _) = set_up_shift()
-    expect hand_over(ann, "a", "bo").status() == 204
+    expect hand_over_as(ann, "a", "bo").status() == 204
     plan = plan_of([("a", "green V2")])
     expect refusal(ann.post("/resets", plan)) == "409 not_claimed"
-    expect refusal(ann.delete("/lines/a/claim")) == "403 not_yours"
+    expect refusal(release_as(ann, "a")) == "403 not_yours"
 
     proposed = bo.post("/resets", plan)
     expect proposed.status() == 201
@@ -118,17 +119,20 @@ test "a handover is refused for its body, its line, its caller and then its sett
   with_server(() => {
     (ann, bo, cy) = set_up_shift()
     for (caller, to) in [(bo, "bo"), (head(), "cy"), (cy, "dee"), (bo, "ann")] {
-      expect refusal(hand_over(caller, "a", to)) == "403 not_yours"
+      expect refusal(hand_over_as(caller, "a", to)) == "403 not_yours"
     }
 
-    expect refusal(hand_over(ann, "a", "dee")) == "404 not_found"
+    expect refusal(hand_over_as(ann, "a", "dee")) == "404 not_found"
     for line in ["c", "z", "Z"] {
-      expect refusal(hand_over(ann, line, "bo")) == "404 not_found"
+      expect refusal(hand_over_as(ann, line, "bo")) == "404 not_found"
     }
 
     for caller in [ann, bo] {
       for line in ["a", "c", "z", "Z"] {
-        for to in ["Bo", "", "b".repeat(65)] { expect hand_over(caller, line, to).status() == 400 }
+        for to in ["Bo", "", "b".repeat(65)] {
+          expect hand_over_as(caller, line, to).status() == 400
+        }
+
         for body in ["\{}", `{"to":null}`, `{"to":1}`, ""] {
           expect caller.post("/lines/{line}/handover", body).status() == 400
         }
@@ -142,19 +146,19 @@ test "a handover is refused for its body, its line, its caller and then its sett
 test "a line can be handed to its holder, and to and from the head setter" with scenarios {
   with_server(() => {
     (ann, _, cy) = set_up_shift()
-    expect hand_over(ann, "a", "ann").status() == 204 and holder_of("a") == "ann"
-    expect hand_over(ann, "a", "head").status() == 204 and holder_of("a") == "head"
-    expect hand_over(head(), "a", "cy").status() == 204 and holder_of("a") == "cy"
-    expect cy.delete("/lines/a/claim").status() == 204 and holder_of("a") == ""
+    expect hand_over_as(ann, "a", "ann").status() == 204 and holder_of("a") == "ann"
+    expect hand_over_as(ann, "a", "head").status() == 204 and holder_of("a") == "head"
+    expect hand_over_as(head(), "a", "cy").status() == 204 and holder_of("a") == "cy"
+    expect release_as(cy, "a").status() == 204 and holder_of("a") == ""
   })
 }
 
 test "a handed line is released when its new holder is removed, and not its old" with scenarios {
   with_server(() => {
     (ann, bo, _) = set_up_shift()
-    expect hand_over(ann, "a", "bo").status() == 204
+    expect hand_over_as(ann, "a", "bo").status() == 204
     expect head().delete("/setters/ann").status() == 204 and holders() == ["bo", "", ""]
-    expect refusal(hand_over(bo, "a", "ann")) == "404 not_found"
+    expect refusal(hand_over_as(bo, "a", "ann")) == "404 not_found"
     expect head().delete("/setters/bo").status() == 204 and holders() == ["", "", ""]
   })
 }
@@ -162,12 +166,12 @@ test "a handed line is released when its new holder is removed, and not its old"
 test "a repeated handover gets its first reply, and isn't done again" with scenarios {
   with_server(() => {
     (ann, bo, _) = set_up_shift()
-    retrier = ann.with_header("idempotency-key", "k")
-    expect hand_over(retrier, "a", "bo").status() == 204
-    expect hand_over(bo, "a", "cy").status() == 204
-    expect hand_over(retrier, "a", "bo").status() == 204 and holder_of("a") == "cy"
-    expect refusal(hand_over(ann, "a", "bo")) == "403 not_yours"
-    expect refusal(hand_over(retrier, "b", "bo")) == "409 key_reused"
+    retrier = keyed(ann, "k")
+    expect hand_over_as(retrier, "a", "bo").status() == 204
+    expect hand_over_as(bo, "a", "cy").status() == 204
+    expect hand_over_as(retrier, "a", "bo").status() == 204 and holder_of("a") == "cy"
+    expect refusal(hand_over_as(ann, "a", "bo")) == "403 not_yours"
+    expect refusal(hand_over_as(retrier, "b", "bo")) == "409 key_reused"
   })
 }
 
@@ -175,15 +179,16 @@ test "a line in a pending reset stays with its holder until that's set aside" wi
   with_server(() => {
     (ann, bo, _) = set_up_shift()
     id = propose_as(ann, [("a", "green V2")])
-    expect refusal(hand_over(bo, "a", "bo")) == "403 not_yours"
-    expect refusal(hand_over(ann, "a", "dee")) == "404 not_found"
-    expect refusal(hand_over(ann, "a", "bo")) == "409 in_pending_reset"
-    expect hand_over(ann, "b", "bo").status() == 204
+    expect refusal(hand_over_as(bo, "a", "bo")) == "403 not_yours"
+    expect refusal(hand_over_as(ann, "a", "dee")) == "404 not_found"
+    expect refusal(hand_over_as(ann, "a", "bo")) == "409 in_pending_reset"
+    expect hand_over_as(ann, "b", "bo").status() == 204
     expect holders() == ["ann", "bo", ""] and status_of(id) == "pending"
 
-    (decider, decision) = each((ann, "withdraw"), (head(), "reject"))
-    expect decider.post("/resets/{id}/{decision}", "").status() == 204
-    expect hand_over(ann, "a", "bo").status() == 204 and holder_of("a") == "bo"
+    is_withdrawn = each(true, false)
+    decision = if is_withdrawn { withdraw_as(ann, id) } else { reject_as(head(), id) }
+    expect decision.status() == 204
+    expect hand_over_as(ann, "a", "bo").status() == 204 and holder_of("a") == "bo"
   })
 }
 
@@ -191,9 +196,9 @@ test "a line that's handed to its own holder stays in its reset and its day" wit
   with_server(() => {
     (ann, _, _) = set_up_shift()
     id = propose_as(ann, [("a", "green V2")])
-    expect make_day("tue").status() == 201 and put_in(ann, "tue", id).status() == 204
-    expect hand_over(ann, "a", "ann").status() == 204
-    expect refusal(hand_over(ann, "a", "bo")) == "409 in_pending_reset"
+    expect make_day("tue").status() == 201 and put_in_as(ann, "tue", id).status() == 204
+    expect hand_over_as(ann, "a", "ann").status() == 204
+    expect refusal(hand_over_as(ann, "a", "bo")) == "409 in_pending_reset"
     expect resets_in("tue") == [id] and approve_day("tue", [id]).status() == 204
     expect routes_shown() == ["green V2", "blue V4", ""]
   })
@@ -203,7 +208,7 @@ test "a line is never unclaimed as it's handed over, so nobody can slip in" with
   with_server(() => {
     (ann, _, cy) = set_up_shift()
     seen = simulate(only: [], () => tasks.map_index(3, i => match i {
-      0 => "{hand_over(ann, "a", "bo").status()}"
+      0 => "{hand_over_as(ann, "a", "bo").status()}"
       1 => refusal(claim_as(cy, "a"))
       else => holder_of("a")
     }))
@@ -218,8 +223,8 @@ test "of two handovers and a proposal of one line at once, exactly one goes thro
   with_server(() => {
     (ann, _, _) = set_up_shift()
     statuses = simulate(only: [], () => tasks.map_index(3, i => match i {
-      0 => hand_over(ann, "a", "bo").status()
-      1 => hand_over(ann, "a", "cy").status()
+      0 => hand_over_as(ann, "a", "bo").status()
+      1 => hand_over_as(ann, "a", "cy").status()
       else => ann.post("/resets", plan_of([("a", "green V2")])).status()
     }))
 
@@ -238,7 +243,7 @@ test "a setter who is removed as they're handed a line doesn't keep it" with sce
       if i == 0 {
         head().delete("/setters/bo").status()
       } else {
-        hand_over(ann, "a", "bo").status()
+        hand_over_as(ann, "a", "bo").status()
       }
     }))
 
@@ -253,11 +258,11 @@ test "whatever fails, a line has its old holder or its new, and an acknowledged 
   set_time_limit(5m)
   with_server(() => {
     (ann, _, _) = set_up_shift()
-    retrier = ann.with_header("idempotency-key", "handover")
-    reply = simulate(() => hand_over(retrier, "a", "bo"))
+    retrier = keyed(ann, "handover")
+    reply = simulate(() => hand_over_as(retrier, "a", "bo"))
 
     expect holder_of("a") == "bo" or (holder_of("a") == "ann" and reply.end is not :status(204))
-    expect hand_over(retrier, "a", "bo").status() == 204
+    expect hand_over_as(retrier, "a", "bo").status() == 204
     expect holders() == ["bo", "ann", ""] and routes_shown() == old_wall
   })
 }

@@ -1,9 +1,10 @@
 import tasks
 import server/scenarios { kill, start, TestClient }
 import ./gym {
-  add_row, approve_day, ask_approval, cancel_day, day_of, head, hire, holder_of, join, keyed,
-  make_day, named, naming, routes_shown, obstacle_of, propose_as, put_in, put_minimum, refusal,
-  reset_wall, resets_in, status_of, take_out, with_server,
+  add_row, answer_in, approve_day, ask_approval, cancel_day, day_of, head, hire, holder_of, join,
+  keyed, keys_in, make_day, named, naming, next_in, obstacle_of, propose_as, put_in_as, put_minimum,
+  refusal, reject_as, reset_wall, resets_in, routes_shown, status_of, take_out_as, with_server,
+  withdraw_as,
 }
 
 // `a` is the id of Ann's reset of line a, and `b` is that of Bo's reset of line b.
@@ -25,12 +26,8 @@ fn set_up_tuesday() -> Tuesday {
   b = propose_as(bo, [("b", "red V1")])
   for id in [a, b] { expect refusal(ask_approval(id)) == "409 same_color" }
   expect make_day("tue").status() == 201
-  expect put_in(bo, "tue", b).status() == 204 and put_in(ann, "tue", a).status() == 204
+  expect put_in_as(bo, "tue", b).status() == 204 and put_in_as(ann, "tue", a).status() == 204
   Tuesday { ann, bo, a, b }
-}
-
-fn names_in(page: scenarios.Reply) -> List<Text> {
-  List.filled_by(page.int_at("days.size"), at => page.text_at("days.{at}.name"))
 }
 
 // Each is written as "a b red".
@@ -56,12 +53,12 @@ test "days are listed by status, a page at a time, and a name is never reused" w
     ann = hire("ann")
     for name in ["tue", "wed", "mon"] { expect make_day(name).status() == 201 }
     expect cancel_day("wed").status() == 204
-    expect names_in(ann.get("/days")) == ["mon", "tue"]
+    expect keys_in(ann.get("/days"), "days") == ["mon", "tue"]
 
     first = ann.get("/days?limit=1")
     expect first.json_at("days") == `[{"name":"mon","status":"open"}]`
     second = ann.get("/days?limit=1&from={first.text_at("next")}")
-    expect names_in(second) == ["tue"] and second.json_at("next") == "null"
+    expect keys_in(second, "days") == ["tue"] and next_in(second) is none
     expect ann.get("/days?status=cancelled").json_at("days")
       == `[{"name":"wed","status":"cancelled"}]`
 
@@ -95,20 +92,20 @@ test "a reset is in one day, and can't go up alone until it leaves" with scenari
   with_server(() => {
     Tuesday { ann, bo, a, b } = set_up_tuesday()
     expect refusal(ask_approval(a)) == "409 in_day" and obstacle_of(a) == "in_day"
-    expect put_in(ann, "tue", a).status() == 204 and resets_in("tue") == [a, b]
-    expect refusal(take_out(bo, "tue", a)) == "403 not_yours"
+    expect put_in_as(ann, "tue", a).status() == 204 and resets_in("tue") == [a, b]
+    expect refusal(take_out_as(bo, "tue", a)) == "403 not_yours"
     expect ann.post("/days/tue/approve", naming([a, b])).status() == 403
     expect ann.post("/days/tue/cancel", "").status() == 403
 
     expect make_day("wed").status() == 201
-    expect refusal(put_in(ann, "wed", a)) == "409 in_day"
-    expect take_out(ann, "wed", a).status() == 404
+    expect refusal(put_in_as(ann, "wed", a)) == "409 in_day"
+    expect take_out_as(ann, "wed", a).status() == 404
     expect bo.get("/resets").text_at("resets.0.day") == "tue"
 
     expect cancel_day("tue").status() == 204 and resets_in("tue") == []
     expect status_of(a) == "pending" and day_of(a) == "" and obstacle_of(a) == "same_color"
     expect bo.get("/resets").json_at("resets.0.day") == "null"
-    expect put_in(ann, "wed", a).status() == 204 and day_of(a) == "wed"
+    expect put_in_as(ann, "wed", a).status() == 204 and day_of(a) == "wed"
   })
 }
 
@@ -119,9 +116,9 @@ test "a reset leaves its day when it's withdrawn, or its setter is removed" with
     expect status_of(b) == "withdrawn" and day_of(b) == "" and resets_in("tue") == [a]
     expect clashes_in("tue") == ["a b blue"]
     expect bands_in("tue") == ["1 to 0 blocks", "2 to 3", "1 to 1", "0 to 0"]
-    expect refusal(put_in(head(), "tue", b)) == "409 not_pending"
+    expect refusal(put_in_as(head(), "tue", b)) == "409 not_pending"
 
-    expect ann.post("/resets/{a}/withdraw", "").status() == 204
+    expect withdraw_as(ann, a).status() == 204
     expect ann.get("/days/tue").text_at("status") == "open" and resets_in("tue") == []
     expect refusal(approve_day("tue", [a])) == "409 day_changed"
     expect refusal(approve_day("tue", [])) == "409 empty_day"
@@ -129,13 +126,13 @@ test "a reset leaves its day when it's withdrawn, or its setter is removed" with
 }
 
 fn move(is_put: Bool, setter: TestClient, day: Str, id: Str) -> Text {
-  refusal(if is_put { put_in(setter, day, id) } else { take_out(setter, day, id) })
+  refusal(if is_put { put_in_as(setter, day, id) } else { take_out_as(setter, day, id) })
 }
 
 test "a move is refused for its path, then its caller, then a closed day" with scenarios {
   with_server(() => {
     Tuesday { ann, bo, a, b } = set_up_tuesday()
-    expect head().post("/resets/{b}/reject", "").status() == 204
+    expect reject_as(head(), b).status() == 204
     expect make_day("wed").status() == 201 and cancel_day("wed").status() == 204
     for is_put in [true, false] {
       expect move(is_put, bo, "thu", a) == "404 not_found"
@@ -145,8 +142,8 @@ test "a move is refused for its path, then its caller, then a closed day" with s
       expect move(is_put, bo, "wed", b) == "409 not_open"
     }
 
-    expect take_out(head(), "tue", a).status() == 204 and status_of(a) == "pending"
-    expect put_in(head(), "tue", a).status() == 204 and resets_in("tue") == [a]
+    expect take_out_as(head(), "tue", a).status() == 204 and status_of(a) == "pending"
+    expect put_in_as(head(), "tue", a).status() == 204 and resets_in("tue") == [a]
   })
 }
 
@@ -163,16 +160,16 @@ test "resets that are refused alone go up together, and their day is then closed
     start([])
     expect ann.get("/days/tue").text_at("status") == "approved" and resets_in("tue") == [a, b]
     expect ann.get("/days/tue").json_at("preview") == "null"
-    expect names_in(ann.get("/days?status=approved")) == ["tue"]
+    expect keys_in(ann.get("/days?status=approved"), "days") == ["tue"]
     expect ann.get("/resets?status=approved").text_at("resets.1.day") == "tue"
-    for reply in [approve_day("tue", [a, b]), cancel_day("tue"), take_out(ann, "tue", a)] {
+    for reply in [approve_day("tue", [a, b]), cancel_day("tue"), take_out_as(ann, "tue", a)] {
       expect refusal(reply) == "409 not_open"
     }
 
     expect refusal(approve_day("tue", [])) == "409 not_open"
-    expect refusal(put_in(ann, "tue", a)) == "409 not_open"
+    expect refusal(put_in_as(ann, "tue", a)) == "409 not_open"
     expect make_day("wed").status() == 201
-    for reply in [put_in(ann, "wed", a), ask_approval(a)] {
+    for reply in [put_in_as(ann, "wed", a), ask_approval(a)] {
       expect refusal(reply) == "409 not_pending"
     }
   })
@@ -183,7 +180,7 @@ test "a day with a clash stays down until that reset is out, and is named afresh
     Tuesday { a, b, .. } = set_up_tuesday()
     cy = hire("cy")
     c = propose_as(cy, [("c", "red V7"), ("d", "red V7")])
-    expect put_in(cy, "tue", c).status() == 204
+    expect put_in_as(cy, "tue", c).status() == 204
     expect clashes_in("tue") == ["b c red", "c d red"]
     expect cy.get("/days/tue").int_at("preview.clash_count") == 2
     expect bands_in("tue") == ["1 to 1", "2 to 1 blocks", "1 to 2", "0 to 0"]
@@ -194,7 +191,7 @@ test "a day with a clash stays down until that reset is out, and is named afresh
     expect refusal(approve_day("tue", [a, b, c])) == "409 same_color"
     expect routes_shown() == old_wall and [a, b, c].all(id => status_of(id) == "pending")
 
-    expect head().post("/resets/{c}/reject", "").status() == 204
+    expect reject_as(head(), c).status() == 204
     expect day_of(c) == "" and holder_of("c") == "cy" and holder_of("d") == "cy"
     wrong_lists: List<List<Text>> = [[a, b, c], [a, c], [a, "nothing"], []]
     for ids in wrong_lists { expect refusal(approve_day("tue", ids)) == "409 day_changed" }
@@ -211,13 +208,13 @@ test "a day is judged by the minimums at its approval, and only for its losses" 
     expect put_minimum("advanced", 0).status() == 200 and put_minimum("expert", 3).status() == 200
     cy = hire("cy")
     c = propose_as(cy, [("d", "")])
-    expect put_in(cy, "tue", c).status() == 204
+    expect put_in_as(cy, "tue", c).status() == 204
     expect bands_in("tue") == ["1 to 1", "2 to 2", "1 to 0", "0 to 0"]
 
     expect put_minimum("advanced", 1).status() == 200
     expect bands_in("tue") == ["1 to 1", "2 to 2", "1 to 0 blocks", "0 to 0"]
     expect refusal(approve_day("tue", [a, b, c])) == "409 below_minimum"
-    expect take_out(cy, "tue", c).status() == 204
+    expect take_out_as(cy, "tue", c).status() == 204
     expect approve_day("tue", [a, b]).status() == 204
     expect status_of(c) == "pending" and obstacle_of(c) == "below_minimum"
   })
@@ -237,7 +234,7 @@ test "a preview has the first 200 clashes by name, once each, and counts them al
     }
 
     id = propose_as(head(), names.map(name => (name[..], "red V1")))
-    expect make_day("tue").status() == 201 and put_in(head(), "tue", id).status() == 204
+    expect make_day("tue").status() == 201 and put_in_as(head(), "tue", id).status() == 204
     expect head().get("/days/tue").int_at("preview.clash_count") == 210
     expect clashes_in("tue") == pairs.sorted()[..200].map(((line, other)) => "{line} {other} red")
   })
@@ -247,12 +244,12 @@ test "a repeated write to a day gets its first reply, and isn't done again" with
   with_server(() => {
     Tuesday { ann, a, b, .. } = set_up_tuesday()
     (remover, adder) = (keyed(ann, "out"), keyed(ann, "in"))
-    expect take_out(remover, "tue", a).status() == 204
-    expect put_in(adder, "tue", a).status() == 204
-    expect take_out(remover, "tue", a).status() == 204 and resets_in("tue") == [a, b]
-    expect take_out(ann, "tue", a).status() == 204
-    expect put_in(adder, "tue", a).status() == 204 and resets_in("tue") == [b]
-    expect put_in(ann, "tue", a).status() == 204
+    expect take_out_as(remover, "tue", a).status() == 204
+    expect put_in_as(adder, "tue", a).status() == 204
+    expect take_out_as(remover, "tue", a).status() == 204 and resets_in("tue") == [a, b]
+    expect take_out_as(ann, "tue", a).status() == 204
+    expect put_in_as(adder, "tue", a).status() == 204 and resets_in("tue") == [b]
+    expect put_in_as(ann, "tue", a).status() == 204
 
     for _ in 0..2 {
       expect keyed(head(), "make").post("/days", named("wed")).text_at("status") == "open"
@@ -287,16 +284,12 @@ test "whatever fails, a day is all up or all down, and an acknowledged one is up
   })
 }
 
-fn answer_in(reply: scenarios.Reply) -> Text {
-  if reply.status() == 204 { "204" } else { refusal(reply) }
-}
-
 test "a reset that's slipped in during an approval doesn't go up unseen" with scenarios {
   with_server(() => {
     Tuesday { ann, a, b, .. } = set_up_tuesday()
     late = propose_as(ann, [("d", "pink V8")])
     seen = simulate(only: [], () => tasks.map_index(2, i => {
-      answer_in(if i == 0 { approve_day("tue", [a, b]) } else { put_in(ann, "tue", late) })
+      answer_in(if i == 0 { approve_day("tue", [a, b]) } else { put_in_as(ann, "tue", late) })
     }))
 
     expect status_of(late) == "pending"
@@ -315,7 +308,7 @@ test "a day's approval races a withdrawal, and a reader sees the old wall or the
     (before, after) = (old_wall.join(","), new_wall.join(","))
     seen = simulate(only: [], () => tasks.map_index(3, i => match i {
       0 => answer_in(approve_day("tue", [a, b]))
-      1 => answer_in(bo.post("/resets/{b}/withdraw", ""))
+      1 => answer_in(withdraw_as(bo, b))
       else => routes_shown().join(",")
     }))
 
@@ -336,7 +329,7 @@ test "a reset that's put in two days at once ends up in one" with scenarios {
     names = ["mon", "tue"]
     for name in names { expect make_day(name).status() == 201 }
     seen = simulate(only: [], () => tasks.map_index(2, i => {
-      answer_in(put_in(if i == 0 { ann } else { head() }, names[i], id))
+      answer_in(put_in_as(if i == 0 { ann } else { head() }, names[i], id))
     }))
 
     expect seen.sorted() == ["204", "409 in_day"]

@@ -1,4 +1,6 @@
 // Helpers for the scenes, which run the real server on a simulated network, disk and clock.
+//
+// A helper that makes one request makes it as the head setter, unless its name ends in `_as`.
 import json
 import server/scenarios { Reply, TestClient, as_user }
 import ./main
@@ -28,6 +30,21 @@ pub fn hire(name: Str) -> TestClient {
 // A refusal's status and code, as in "409 name_taken".
 pub fn refusal(reply: Reply) -> Text { "{reply.status()} {reply.text_at("error")}" }
 
+// A reply's status, and its code if it's a refusal.
+pub fn answer_in(reply: Reply) -> Text {
+  if reply.status() < 400 { "{reply.status()}" } else { refusal(reply) }
+}
+
+// The names of a page's days, or the ids of its resets.
+pub fn keys_in(page: Reply, list: Str) -> List<Text> {
+  field = if list == "days" { "name" } else { "id" }
+  List.filled_by(page.int_at("{list}.size"), at => page.text_at("{list}.{at}.{field}"))
+}
+
+pub fn next_in(page: Reply) -> Text? {
+  if page.json_at("next") == "null" { none } else { page.text_at("next") }
+}
+
 pub fn join(name: Str, other: Str) -> Reply { head().put("/lines/{name}/neighbors/{other}", "") }
 
 // Adds these lines side by side, so that each is a neighbor of the next.
@@ -40,7 +57,9 @@ pub fn add_row(names: [Str]) {
 
 pub fn claim_as(setter: TestClient, line: Str) -> Reply { setter.put("/lines/{line}/claim", "") }
 
-pub fn hand_over(setter: TestClient, line: Str, to: Str) -> Reply {
+pub fn release_as(setter: TestClient, line: Str) -> Reply { setter.delete("/lines/{line}/claim") }
+
+pub fn hand_over_as(setter: TestClient, line: Str, to: Str) -> Reply {
   setter.post("/lines/{line}/handover", json.object().put("to", to).finish())
 }
 
@@ -76,6 +95,12 @@ pub fn propose_as(setter: TestClient, changes: [(Str, Str)]) -> Text {
   setter.post("/resets", plan_of(changes)).text_at("id")
 }
 
+pub fn withdraw_as(setter: TestClient, id: Str) -> Reply {
+  setter.post("/resets/{id}/withdraw", "")
+}
+
+pub fn reject_as(setter: TestClient, id: Str) -> Reply { setter.post("/resets/{id}/reject", "") }
+
 pub fn status_of(id: Str) -> Text { head().get("/resets/{id}").text_at("status") }
 
 pub fn ask_approval(id: Str) -> Reply { head().post("/resets/{id}/approve", "") }
@@ -88,11 +113,11 @@ pub fn make_day(name: Str) -> Reply { head().post("/days", named(name)) }
 
 pub fn cancel_day(name: Str) -> Reply { head().post("/days/{name}/cancel", "") }
 
-pub fn put_in(setter: TestClient, day: Str, id: Str) -> Reply {
+pub fn put_in_as(setter: TestClient, day: Str, id: Str) -> Reply {
   setter.put("/days/{day}/resets/{id}", "")
 }
 
-pub fn take_out(setter: TestClient, day: Str, id: Str) -> Reply {
+pub fn take_out_as(setter: TestClient, day: Str, id: Str) -> Reply {
   setter.delete("/days/{day}/resets/{id}")
 }
 

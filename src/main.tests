@@ -3,9 +3,10 @@ import json { Json }
 import tasks
 import server/scenarios { anonymous, as_user, kill, Reply, run_command, start, TestClient }
 import ./gym {
-  add_row, approve_day, ask_approval, bearer_of, cancel_day, make_day, put_in, take_out, claim_as,
-  hand_over, head, hire, holder_of, join, named, plan_of, propose_as, put_minimum, refusal,
-  reset_wall, routes_shown, status_of, with_server,
+  add_row, answer_in, approve_day, ask_approval, bearer_of, cancel_day, claim_as, hand_over_as,
+  head, hire, holder_of, join, keyed, make_day, named, next_in, plan_of, propose_as, put_in_as,
+  put_minimum, refusal, reject_as, release_as, reset_wall, routes_shown, status_of, take_out_as,
+  with_server, withdraw_as,
 }
 import ./model { Changes, Climb, count_in, is_clash, Level, Model, Obstacle, Spot, Who }
 
@@ -46,10 +47,7 @@ type Twin {
   ids: List<Text> = [],
 }
 
-fn expect_answer(reply: Reply, expected: Str) {
-  answer = if reply.status() < 400 { "{reply.status()}" } else { refusal(reply) }
-  expect answer == expected
-}
+fn expect_answer(reply: Reply, expected: Str) { expect answer_in(reply) == expected }
 
 fn Twin.take_step(edit self, step: Step) {
   match step {
@@ -75,12 +73,12 @@ fn Twin.take_step(edit self, step: Step) {
       expect_answer(claim_as(@clients[Int(who)], spot.name), @model.claim_spot(who, spot))
     }
     :release(who, spot) => {
-      expect_answer(@clients[Int(who)].delete("/lines/{spot}/claim"), @model.release(who, spot))
+      expect_answer(release_as(@clients[Int(who)], spot.name), @model.release(who, spot))
     }
     :hand_over(caller, spot, to) => {
       // With no caller, it's the line's holder, since anyone else is just refused.
       who = caller else @model.holders.get(spot) else :head
-      reply = hand_over(@clients[Int(who)], spot.name, to.name)
+      reply = hand_over_as(@clients[Int(who)], spot.name, to.name)
       expect_answer(reply, @model.hand_over(who, spot, to))
     }
     :propose(who, first, first_climb, second, second_climb) => {
@@ -90,11 +88,10 @@ fn Twin.take_step(edit self, step: Step) {
       expect_answer(ask_approval(@ids[at]), @model.approve(at))
     }
     :reject(back) => if @pick(back) is some(at) {
-      expect_answer(head().post("/resets/{@ids[at]}/reject", ""), @model.reject(at))
+      expect_answer(reject_as(head(), @ids[at]), @model.reject(at))
     }
     :withdraw(who, back) => if @pick(back) is some(at) {
-      reply = @clients[Int(who)].post("/resets/{@ids[at]}/withdraw", "")
-      expect_answer(reply, @model.withdraw(who, at))
+      expect_answer(withdraw_as(@clients[Int(who)], @ids[at]), @model.withdraw(who, at))
     }
     :add_day(is_new) => {
       day = if is_new { @model.days.size } else { 0 }
@@ -103,7 +100,7 @@ fn Twin.take_step(edit self, step: Step) {
     :put_in(who, day, back) => if @pick(back) is some(at) { @book(who, @pick_day(day), at) }
     :take_out(who, day_back, back) => if @pick(back) is some(at) {
       day = @pick_day(day_back)
-      reply = take_out(@clients[Int(who)], day_name(day), @ids[at])
+      reply = take_out_as(@clients[Int(who)], day_name(day), @ids[at])
       expect_answer(reply, @model.take_out(who, day, at))
     }
     :gather => @gather()
@@ -129,7 +126,7 @@ fn Twin.pick_day(self, back: Few) -> Int { @model.days.size - 1 - back / 2 % @mo
 fn day_name(day: Int) -> Text { "day-{day.zero_pad(3)}" }
 
 fn Twin.book(edit self, who: Who, day: Int, at: Int) {
-  expect_answer(put_in(@clients[Int(who)], day_name(day), @ids[at]), @model.put_in(who, day, at))
+  expect_answer(put_in_as(@clients[Int(who)], day_name(day), @ids[at]), @model.put_in(who, day, at))
 }
 
 // Has every pending reset put in an open day, since single steps seldom get several into one.
@@ -202,8 +199,7 @@ fn all_pages<T: Json + Owned>(list: Str, status: Str) -> List<T> {
   loop {
     page = head().get("/{list}?status={status}&limit=200&from={from}")
     items.append(json.decode<List<T>>(page.json_at(list)))
-    if page.json_at("next") == "null" { return items }
-    from = page.text_at("next")
+    from = next_in(page) else return items
   }
 }
 
@@ -331,7 +327,7 @@ test "whatever fails, a reset is all up or all down, and an acknowledged one is 
     add_row(["a", "b", "c"])
     reset_wall(head(), [("a", "red V1"), ("b", "blue V1"), ("c", "red V4")])
     id = propose_as(hire("ann"), [("a", "blue V2"), ("b", "red V5"), ("c", "")])
-    retrier = head().with_header("idempotency-key", "approval")
+    retrier = keyed(head(), "approval")
     reply = simulate(() => retrier.post("/resets/{id}/approve", ""))
 
     if reply.end is :status(204) or status_of(id) == "approved" {
@@ -356,7 +352,7 @@ test "an approval races a withdrawal, and a reader sees the old wall or the new"
     (old_wall, new_wall) = ("red V1,blue V1", "blue V1,red V1")
     seen = simulate(only: [], () => tasks.map_index(3, i => match i {
       0 => "{ask_approval(id).status()}"
-      1 => "{ann.post("/resets/{id}/withdraw", "").status()}"
+      1 => "{withdraw_as(ann, id).status()}"
       else => routes_shown().join(",")
     }))
 
@@ -390,7 +386,7 @@ test "a restart with a new HEAD_TOKEN refuses the old one, and changes nothing e
     ann = hire("ann")
     add_row(["a"])
     id = propose_as(head(), [("a", "red V1")])
-    retrier = head().with_header("idempotency-key", "k")
+    retrier = keyed(head(), "k")
     expect retrier.post("/lines", named("b")).status() == 201
 
     start(["HEAD_TOKEN=a-new-token-for-the-head"])

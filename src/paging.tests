@@ -1,17 +1,8 @@
 // Reading the lists of days and resets a page at a time.
 import server/scenarios { kill, Reply, start }
 import ./gym {
-  add_row, cancel_day, head, hire, make_day, naming, propose_as, put_in, refusal, with_server,
-}
-
-// The names of a page's days, or the ids of its resets.
-fn keys_in(page: Reply, list: Str) -> List<Text> {
-  field = if list == "days" { "name" } else { "id" }
-  List.filled_by(page.int_at("{list}.size"), at => page.text_at("{list}.{at}.{field}"))
-}
-
-fn next_in(page: Reply) -> Text? {
-  if page.json_at("next") == "null" { none } else { page.text_at("next") }
+  add_row, cancel_day, head, hire, keys_in, make_day, naming, next_in, propose_as, put_in_as,
+  refusal, reject_as, with_server,
 }
 
 fn expect_bad_from(reply: Reply) {
@@ -73,9 +64,7 @@ test "a page's next outlasts a restart, and the items around it" with scenarios 
     ids = set_up_lists()
     (of_days, of_resets) = (next_after_two("days"), next_after_two("resets"))
     for name in ["mon", "thu"] { expect cancel_day(name).status() == 204 }
-    for id in ids[..2] {
-      expect head().post("/resets/{id}/reject", "").status() == 204
-    }
+    for id in ids[..2] { expect reject_as(head(), id).status() == 204 }
 
     kill()
     start([])
@@ -117,7 +106,7 @@ test "a page is refused if its from marks an item that was never in the list" wi
     expect marker("open-days", "thu") == next_after_two("days")
     expect marker("pending-resets", ids[1]) == next_after_two("resets")
     expect cancel_day("mon").status() == 204
-    expect head().post("/resets/{ids[0]}/reject", "").status() == 204
+    expect reject_as(head(), ids[0]).status() == 204
     for (list, status, key) in [
       ("days", "open", "sat"),
       ("days", "approved", "mon"),
@@ -196,7 +185,7 @@ fn Run.move(edit self, key: Str, to: Listing) {
   var body = ""
   if to == :approved_days {
     id = @add_reset()
-    expect put_in(head(), key, id).status() == 204
+    expect put_in_as(head(), key, id).status() == 204
     @items[id] = :approved_resets
     body = naming([id])
   }

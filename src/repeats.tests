@@ -11,7 +11,7 @@ import server/verbs { Verbs }
 import ./access
 import ./gym {
   add_row, claim_as, head, head_token, hire, holder_of, keyed, named, naming, plan_of, refusal,
-  with_server,
+  release_as, with_server,
 }
 import ./main
 import ./state { database }
@@ -246,7 +246,7 @@ test "each setter has their own keys" with scenarios {
     (ann, bo) = set_up_one_line()
     expect claim_as(keyed(ann, "k"), "a").status() == 204
     expect refusal(claim_as(keyed(bo, "k"), "a")) == "409 already_claimed"
-    expect ann.delete("/lines/a/claim").status() == 204
+    expect release_as(ann, "a").status() == 204
     for setter in [bo, ann] { expect claim_as(keyed(setter, "k"), "a").status() == 204 }
     expect holder_of("a") == "bo"
   })
@@ -269,7 +269,7 @@ test "a key lasts 24 hours from its first use" with scenarios {
   with_server(() => {
     (ann, _) = set_up_one_line()
     expect claim_as(keyed(ann, "k"), "a").status() == 204
-    expect ann.delete("/lines/a/claim").status() == 204
+    expect release_as(ann, "a").status() == 204
 
     wait(23h)
     expect claim_as(keyed(ann, "k"), "a").status() == 204 and holder_of("a") == ""

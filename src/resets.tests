@@ -1,7 +1,7 @@
 import server/scenarios
 import ./gym {
-  add_row, ask_approval, claim_as, head, hire, holder_of, plan_of, propose_as, refusal,
-  routes_shown, status_of, with_server,
+  add_row, ask_approval, claim_as, head, hire, holder_of, next_in, plan_of, propose_as, refusal,
+  reject_as, release_as, routes_shown, status_of, with_server, withdraw_as,
 }
 
 test "a proposal is shown to everyone" with scenarios {
@@ -37,7 +37,7 @@ test "a line in a pending reset can't be in another, or be released" with scenar
     expect claim_as(ann, "a").status() == 204
     expect refusal(ann.post("/resets", plan_of([("a", "blue V1")]))) == "409 in_pending_reset"
     for caller in [ann, head()] {
-      expect refusal(caller.delete("/lines/a/claim")) == "409 in_pending_reset"
+      expect refusal(release_as(caller, "a")) == "409 in_pending_reset"
     }
   })
 }
@@ -75,10 +75,10 @@ test "a setter withdraws only their own reset, and keeps its lines for another" 
     ann = hire("ann")
     add_row(["a"])
     id = propose_as(ann, [("a", "red V1")])
-    expect refusal(hire("bo").post("/resets/{id}/withdraw", "")) == "403 not_yours"
-    expect ann.post("/resets/{id}/withdraw", "").status() == 204
+    expect refusal(withdraw_as(hire("bo"), id)) == "403 not_yours"
+    expect withdraw_as(ann, id).status() == 204
     expect status_of(id) == "withdrawn"
-    expect refusal(head().post("/resets/{id}/reject", "")) == "409 not_pending"
+    expect refusal(reject_as(head(), id)) == "409 not_pending"
     expect ann.post("/resets", plan_of([("a", "blue V1")])).status() == 201
   })
 }
@@ -88,11 +88,11 @@ test "only the head setter rejects a reset, and its setter keeps the lines" with
     ann = hire("ann")
     add_row(["a"])
     id = propose_as(ann, [("a", "red V1")])
-    expect ann.post("/resets/{id}/reject", "").status() == 403
-    expect head().post("/resets/{id}/reject", "").status() == 204
+    expect reject_as(ann, id).status() == 403
+    expect reject_as(head(), id).status() == 204
     expect status_of(id) == "rejected" and holder_of("a") == "ann"
-    expect refusal(ann.post("/resets/{id}/withdraw", "")) == "409 not_pending"
-    expect ann.delete("/lines/a/claim").status() == 204
+    expect refusal(withdraw_as(ann, id)) == "409 not_pending"
+    expect release_as(ann, "a").status() == 204
   })
 }
 
@@ -117,7 +117,7 @@ test "resets are listed by status, oldest first, a page at a time" with scenario
     first = ann.get("/resets?limit=2")
     expect first.text_at("resets.0.id") == ids[0] and first.text_at("resets.1.id") == ids[2]
     second = ann.get("/resets?limit=2&from={first.text_at("next")}")
-    expect second.text_at("resets.0.id") == ids[3] and second.json_at("next") == "null"
+    expect second.text_at("resets.0.id") == ids[3] and next_in(second) is none
 
     approved = ann.get("/resets?status=approved")
     expect approved.int_at("resets.size") == 1 and approved.text_at("resets.0.id") == ids[1]
@@ -135,7 +135,7 @@ test "a pending reset shows what would stop it now" with scenarios {
 
     _ = ask_approval(anns)
     expect head().get("/resets/{bos}").text_at("obstacle.error") == "same_color"
-    _ = head().post("/resets/{bos}/reject", "")
+    _ = reject_as(head(), bos)
     expect head().get("/resets/{bos}").json_at("obstacle") == "null"
   })
 }

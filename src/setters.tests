@@ -4,8 +4,8 @@ import server/scenarios {
 }
 import server/two_worlds
 import ./gym {
-  add_row, bearer_of, claim_as, head, head_token, hire, holder_of, named, plan_of, propose_as,
-  refusal, with_server,
+  add_row, bearer_of, claim_as, head, head_token, hire, holder_of, keyed, named, plan_of,
+  propose_as, refusal, release_as, with_server,
 }
 
 test "only the head setter adds setters, and their tokens outlast a crash" with scenarios {
@@ -51,14 +51,14 @@ test "a new setter may use the idempotency keys of an old one with their name" w
   with_server(() => {
     line = each("a", "b")  // The old setter's request, or a different one.
     add_row(["a", "b"])
-    expect claim_as(hire("ann").with_header("idempotency-key", "k"), "a").status() == 204
+    expect claim_as(keyed(hire("ann"), "k"), "a").status() == 204
     expect head().delete("/setters/ann").status() == 204
 
-    retrier = hire("ann").with_header("idempotency-key", "k")
+    retrier = keyed(hire("ann"), "k")
     expect claim_as(retrier, line).status() == 204 and holder_of(line) == "ann"
 
     // The key is now the new setter's, so their own repeat isn't done again.
-    expect head().delete("/lines/{line}/claim").status() == 204
+    expect release_as(head(), line).status() == 204
     expect claim_as(retrier, line).status() == 204 and holder_of(line) == ""
   })
 }
@@ -66,7 +66,7 @@ test "a new setter may use the idempotency keys of an old one with their name" w
 test "a name's idempotency keys are freed even if it's added as it's removed" with scenarios {
   with_server(() => {
     add_row(["a"])
-    expect claim_as(hire("ann").with_header("idempotency-key", "k"), "a").status() == 204
+    expect claim_as(keyed(hire("ann"), "k"), "a").status() == 204
     replies = simulate(only: [], () => tasks.map_index(2, i => {
       if i == 0 { head().delete("/setters/ann") } else { head().post("/setters", named("ann")) }
     }))
@@ -78,7 +78,7 @@ test "a name's idempotency keys are freed even if it's added as it's removed" wi
       as_user("ann").with_login(replies[1])
     }
 
-    expect claim_as(ann.with_header("idempotency-key", "k"), "a").status() == 204
+    expect claim_as(keyed(ann, "k"), "a").status() == 204
     expect holder_of("a") == "ann"
   })
 }
@@ -86,9 +86,9 @@ test "a name's idempotency keys are freed even if it's added as it's removed" wi
 test "asking for a name that's taken leaves its holder's idempotency keys" with scenarios {
   with_server(() => {
     add_row(["a"])
-    retrier = each(hire("ann"), head()).with_header("idempotency-key", "k")
+    retrier = keyed(each(hire("ann"), head()), "k")
     expect claim_as(retrier, "a").status() == 204
-    expect head().delete("/lines/a/claim").status() == 204
+    expect release_as(head(), "a").status() == 204
     expect refusal(head().post("/setters", named(retrier.name))) == "409 name_taken"
     expect claim_as(retrier, "a").status() == 204 and holder_of("a") == ""
   })
@@ -118,7 +118,7 @@ test "a removed setter's slow request can't act as a new setter with their name"
 test "a token is shown once, and is never saved or logged" with scenarios {
   with_server(() => {
     since = checkpoint()
-    retrier = head().with_header("idempotency-key", "k")
+    retrier = keyed(head(), "k")
     token = retrier.post("/setters", named("annabel")).text_at("token")
     expect refusal(retrier.post("/setters", named("annabel"))) == "409 already_done"
 
