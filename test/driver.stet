@@ -10,6 +10,7 @@ pub data Named is Json { name: Text }
 pub data Route is Json { color: Text, grade: Int }
 pub data NewReset is Json { lines: Map<Text, Route?> }
 pub data Proposed is Json { id: Text }
+pub data ResetPage is Json { resets: List<Proposed>, next: Text? }
 data Hired is Json { token: Text }
 
 // Starts the server, and waits until it says that it's ready.
@@ -36,6 +37,20 @@ pub fn hire(head: web.Client, url: Url, name: Str) -> web.Client {
   web.Client { site: web.site(url), auth: web.bearer_from_secret(token, url) }
 }
 
-pub fn send(client: web.Client, method: Literal, path: Url) {
-  _ = client.request(path, web.Request { method: "{method}" })
+// Makes a request with no body, and fails unless it's accepted. `key` is an idempotency key.
+pub fn send(client: web.Client, method: Literal, path: Url, key: Str? = none) {
+  headers = headers_for(key)
+  _ = client.request(path, web.Request { method: "{method}", headers })
+}
+
+// Returns the reply, even if it's a refusal.
+pub fn post(client: web.Client, path: Url, body: Str, key: Str? = none) -> web.Response {
+  headers = headers_for(key)
+  request = web.Request { method: "POST", headers, body: :json(body) }
+  :response(reply) = client.send(path, request) else panic("the server didn't answer")
+  reply
+}
+
+fn headers_for(key: Str?) -> List<(Str, Str)> {
+  if key is some(text) { [("idempotency-key", text)] } else { [] }
 }

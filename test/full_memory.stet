@@ -1,12 +1,10 @@
 // Repeats proposals under their idempotency keys while the built server's memory fills up. A scene
 // can't, since its server has no memory limit.
 import exec
-import json { Json }
+import json
 import settings
 import web
-import ./driver { as_head, hire, Named, NewReset, Proposed, Route, send, start }
-
-data Listed is Json { resets: List<Proposed> }
+import ./driver { as_head, hire, Named, NewReset, post, Proposed, ResetPage, Route, send, start }
 
 fn start_small() -> exec.Child { start([exec.EnvVar { name: "STET_MEMORY", value: "256M" }]) }
 
@@ -25,13 +23,6 @@ fn all_red(names: [Text]) -> Text {
   json.encode(NewReset { lines })
 }
 
-fn propose(setter: web.Client, body: Str, key: Str? = none) -> web.Response {
-  headers: List<(Str, Str)> = if key is some(text) { [("idempotency-key", text)] } else { [] }
-  request = web.Request { method: "POST", headers, body: :json(body) }
-  :response(reply) = setter.send("/resets", request) else panic("the server didn't answer")
-  reply
-}
-
 fn id_in(reply: web.Response) -> Text {
   if reply.status != 201 { panic("a proposal was refused with {reply.status}") }
   reply.parse_json<Proposed>().id
@@ -42,27 +33,27 @@ fn withdraw(setter: web.Client, proposal: web.Response) {
 }
 
 fn check_repeat(setter: web.Client, body: Str, key: Str, first: web.Response) {
-  repeat = propose(setter, body, key)
+  repeat = post(setter, "/resets", body, key)
   if repeat.status != 201 or repeat.body != first.body {
     panic("a repeat got {repeat.status}, and not its first reply")
   }
 }
 
 fn pending_ids(head: web.Client) -> List<Text> {
-  head.get_json<Listed>("/resets").resets.map(reset => copy reset.id)
+  head.get_json<ResetPage>("/resets").resets.map(reset => copy reset.id)
 }
 
 // Proposes and withdraws until there's no room. At each level on the way, it repeats the last that
 // was accepted, and one whose body is as large as a body can be.
 fn fill_up(setter: web.Client, body: Str) {
   largest = body.pad_end(1 << 20)
-  first = propose(setter, largest, "largest")
+  first = post(setter, "/resets", largest, "largest")
   withdraw(setter, first)
 
-  var last = propose(setter, body, "0")
+  var last = post(setter, "/resets", body, "0")
   for key in 1..2_000 {
     withdraw(setter, last)
-    reply = propose(setter, body, "{key}")
+    reply = post(setter, "/resets", body, "{key}")
     check_repeat(setter, largest, "largest", first)
     check_repeat(setter, body, "{key - 1}", last)
     if reply.status == 507 { return }
@@ -81,16 +72,16 @@ fn main() {
   bos = claim_all(head, bo, List.filled_by(60, line => "cave-{line}"))
 
   // This fills over half of the memory.
-  for _ in 0..550 { withdraw(ann, propose(ann, anns)) }
+  for _ in 0..550 { withdraw(ann, post(ann, "/resets", anns)) }
 
-  first = propose(bo, bos, "k")
+  first = post(bo, "/resets", bos, "k")
   check_repeat(bo, bos, "k", first)
   _ = exec.stop(server, :kill, 0s)
   server = start_small()
   check_repeat(bo, bos, "k", first)
   if pending_ids(head) != [id_in(first)] { panic("there isn't just one pending reset") }
 
-  reused = propose(bo, all_red(["cave-0"]), "k")
+  reused = post(bo, "/resets", all_red(["cave-0"]), "k")
   if reused.status != 409 or reused.json().at("error").text() != "key_reused" {
     panic("another request under a used key wasn't refused")
   }

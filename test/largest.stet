@@ -8,7 +8,7 @@ import json { Json }
 import settings
 import tasks
 import web
-import ./driver { as_head, hire, Named, NewReset, Proposed, Route, send, start }
+import ./driver { as_head, hire, Named, NewReset, post, Proposed, ResetPage, Route, send, start }
 
 const line_count = 2_000
 const neighbors_each_side = 16
@@ -19,7 +19,6 @@ const max_idempotency_keys = 100_000
 data Handover is Json { to: Text }
 data Line is Json { name: Text, neighbors: List<Text>, route: Route?, claimed_by: Text? }
 data Wall is Json { lines: List<Line> }
-data ResetPage is Json { resets: List<Proposed>, next: Text? }
 data Approval is Json { resets: List<Text> }
 data Clash is Json { line: Text, other: Text }
 data Preview is Json { clashes: List<Clash>, clash_count: Int }
@@ -38,15 +37,8 @@ fn in_parallel(count: Int, act: fn(Int) fails error.Error) {
 
 fn for_each_line(act: fn(Int) fails error.Error) { in_parallel(line_count, act) }
 
-// Returns the reply's status.
-fn post(client: web.Client, path: Url, body: Str) -> Int {
-  request = web.Request { method: "POST", body: :json(body) }
-  :response(reply) = client.send(path, request) else panic("the server didn't answer")
-  reply.status
-}
-
 fn add_line(head: web.Client, name: Str) -> Int {
-  post(head, "/lines", json.encode(Named { name }))
+  post(head, "/lines", json.encode(Named { name })).status
 }
 
 // A plan with as many lines as fit in a body is read in time, and refused for what it says.
@@ -54,8 +46,8 @@ fn send_largest_body(setter: web.Client) {
   entries = List.filled_by(91_000, line => "\"{line.to_radix(36)}\":null")
   plan = "\{\"lines\":\{{entries.join(",")}}}"
   body = plan + " ".repeat(max_body - plan.size)
-  if post(setter, "/resets", body) != 409 { panic("the largest body wasn't read") }
-  if post(setter, "/resets", body + " ") != 413 { panic("too large a body was read") }
+  if post(setter, "/resets", body).status != 409 { panic("the largest body wasn't read") }
+  if post(setter, "/resets", body + " ").status != 413 { panic("too large a body was read") }
 }
 
 fn add_lines(head: web.Client) {
@@ -103,7 +95,7 @@ fn fill_day(head: web.Client, setter: web.Client, day: Str, colors: [Str]) -> Da
 }
 
 fn approve_day(head: web.Client, day: Str, resets: List<Text>) -> Int {
-  post(head, "/days/{day}/approve", json.encode(Approval { resets }))
+  post(head, "/days/{day}/approve", json.encode(Approval { resets })).status
 }
 
 // Every pair of neighbors clashes. The day is left open.
@@ -143,21 +135,17 @@ fn run_largest_days(head: web.Client, url: Url) {
   put_up_day(head, head, "thu", ["blue", "red"])
 }
 
-fn send_with_key(client: web.Client, method: Literal, path: Url, key: Str) {
-  _ = client.request(path, web.Request { method: "{method}", headers: [("idempotency-key", key)] })
-}
-
 // The second Bo's requests differ from the first's, so a key that was left would refuse one.
 fn reuse_busiest_name(head: web.Client, url: Url) {
   old_bo = hire(head, url, "bo")
   in_parallel(max_idempotency_keys, key => {
-    send_with_key(old_bo, "PUT", "/lines/{name_of(0)}/claim", "{key}")
+    send(old_bo, "PUT", "/lines/{name_of(0)}/claim", "{key}")
   })
 
   send(head, "DELETE", "/setters/bo")
   new_bo = hire(head, url, "bo")
   for key in 0..max_idempotency_keys by 999 {
-    send_with_key(new_bo, "PUT", "/lines/{name_of(1)}/claim", "{key}")
+    send(new_bo, "PUT", "/lines/{name_of(1)}/claim", "{key}")
   }
 
   send(head, "DELETE", "/setters/bo")
@@ -171,7 +159,7 @@ fn hand_over_all(head: web.Client, url: Url) {
   for_each_line(line => {
     send(head, "PUT", "/lines/{name_of(line)}/claim")
     padding = " ".repeat(if line == 0 { max_body - body.size } else { 0 })
-    status = post(head, "/lines/{name_of(line)}/handover", body + padding)
+    status = post(head, "/lines/{name_of(line)}/handover", body + padding).status
     if status != 204 { panic("a handover was refused") }
   })
 
@@ -180,7 +168,7 @@ fn hand_over_all(head: web.Client, url: Url) {
   }
 
   longest_name = "a".repeat(max_path - "/lines//handover".size)
-  if post(head, "/lines/{longest_name}/handover", body) != 404 {
+  if post(head, "/lines/{longest_name}/handover", body).status != 404 {
     panic("too long a line's name wasn't refused")
   }
 
