@@ -1,5 +1,5 @@
-// A plain model of the gym, which main.tests compares with the server. It's written from SPEC.md,
-// README.md, NOTES.md and the tickets, with none of the server's code.
+// A plain model of the gym, which model_comparison.tests compares with the server. It's written
+// from SPEC.md, README.md, NOTES.md and the tickets, with none of the server's code.
 //
 // Each action returns what the server should answer, as in "204" or "409 same_color".
 import json { Json }

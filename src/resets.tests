@@ -1,7 +1,8 @@
+import tasks
 import server/scenarios
 import ./gym {
-  add_row, ask_approval, claim_as, head, hire, holder_of, next_in, plan_of, propose_as, refusal,
-  reject_as, release_as, routes_shown, status_of, with_server, withdraw_as,
+  add_row, ask_approval, claim_as, head, hire, holder_of, keyed, next_in, plan_of, propose_as,
+  refusal, reject_as, release_as, reset_wall, routes_shown, status_of, with_server, withdraw_as,
 }
 
 test "a proposal is shown to everyone" with scenarios {
@@ -137,5 +138,50 @@ test "a pending reset shows what would stop it now" with scenarios {
     expect head().get("/resets/{bos}").text_at("obstacle.error") == "same_color"
     _ = reject_as(head(), bos)
     expect head().get("/resets/{bos}").json_at("obstacle") == "null"
+  })
+}
+
+test "an approval races a withdrawal, and a reader sees the old wall or the new" with scenarios {
+  with_server(() => {
+    ann = hire("ann")
+    add_row(["a", "b"])
+    reset_wall(ann, [("a", "red V1"), ("b", "blue V1")])
+    id = propose_as(ann, [("a", "blue V1"), ("b", "red V1")])
+    (old_wall, new_wall) = ("red V1,blue V1", "blue V1,red V1")
+    seen = simulate(only: [], () => tasks.map_index(3, i => match i {
+      0 => "{ask_approval(id).status()}"
+      1 => "{withdraw_as(ann, id).status()}"
+      else => routes_shown().join(",")
+    }))
+
+    if status_of(id) == "approved" {
+      expect seen == ["204", "409", old_wall] or seen == ["204", "409", new_wall]
+      expect routes_shown().join(",") == new_wall
+    } else {
+      expect seen == ["409", "204", old_wall] and routes_shown().join(",") == old_wall
+    }
+  })
+}
+
+// This runs many times, each with a different crash, power loss, full disk or failed sync.
+test "whatever fails, a reset is all up or all down, and an acknowledged one is up" with scenarios {
+  set_time_limit(5m)
+  with_server(() => {
+    add_row(["a", "b", "c"])
+    reset_wall(head(), [("a", "red V1"), ("b", "blue V1"), ("c", "red V4")])
+    id = propose_as(hire("ann"), [("a", "blue V2"), ("b", "red V5"), ("c", "")])
+    retrier = keyed(head(), "approval")
+    reply = simulate(() => retrier.post("/resets/{id}/approve", ""))
+
+    if reply.end is :status(204) or status_of(id) == "approved" {
+      expect status_of(id) == "approved" and holder_of("a") == ""
+      expect routes_shown() == ["blue V2", "red V5", ""]
+    } else {
+      expect status_of(id) == "pending" and holder_of("a") == "ann"
+      expect routes_shown() == ["red V1", "blue V1", "red V4"]
+    }
+
+    expect retrier.post("/resets/{id}/approve", "").status() == 204
+    expect routes_shown() == ["blue V2", "red V5", ""]
   })
 }
