@@ -2,8 +2,8 @@ import tasks
 import server/scenarios { kill, start, TestClient }
 import ./gym {
   add_row, approve_day, ask_approval, claim_as, hand_over_as, head, hire, holder_of, keyed,
-  make_day, plan_of, propose_as, put_in_as, refusal, reject_as, release_as, reset_wall, resets_in,
-  routes_shown, status_of, with_server, withdraw_as,
+  make_day, plan_of, propose_as, put_in_as, refusal, reject_as, release_as, resets_in, routes_shown,
+  set_up_shift, status_of, with_server, withdraw_as,
 }
 
 test "a line has one holder until they release it" with scenarios {
@@ -72,16 +72,8 @@ test "a setter who is removed as they claim a line doesn't keep it" with scenari
 
 // ## Handovers
 
+// The wall that `set_up_shift` puts up.
 const old_wall: List<Text> = ["red V1", "blue V4", ""]
-
-// Returns Ann, Bo and Cy. Ann holds lines a and b, and c is unclaimed.
-fn set_up_shift() -> (TestClient, TestClient, TestClient) {
-  (ann, bo, cy) = (hire("ann"), hire("bo"), hire("cy"))
-  add_row(["a", "b", "c"])
-  reset_wall(head(), [("a", "red V1"), ("b", "blue V4")])
-  for line in ["a", "b"] { expect claim_as(ann, line).status() == 204 }
-  (ann, bo, cy)
-}
 
 fn holders() -> List<Text> { ["a", "b", "c"].map(line => holder_of(line)) }
 
@@ -160,18 +152,6 @@ test "a handed line is released when its new holder is removed, and not its old"
     expect head().delete("/setters/ann").status() == 204 and holders() == ["bo", "", ""]
     expect refusal(hand_over_as(bo, "a", "ann")) == "404 not_found"
     expect head().delete("/setters/bo").status() == 204 and holders() == ["", "", ""]
-  })
-}
-
-test "a repeated handover gets its first reply, and isn't done again" with scenarios {
-  with_server(() => {
-    (ann, bo, _) = set_up_shift()
-    retrier = keyed(ann, "k")
-    expect hand_over_as(retrier, "a", "bo").status() == 204
-    expect hand_over_as(bo, "a", "cy").status() == 204
-    expect hand_over_as(retrier, "a", "bo").status() == 204 and holder_of("a") == "cy"
-    expect refusal(hand_over_as(ann, "a", "bo")) == "403 not_yours"
-    expect refusal(hand_over_as(retrier, "b", "bo")) == "409 key_reused"
   })
 }
 

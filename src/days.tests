@@ -1,34 +1,15 @@
 import tasks
 import server/scenarios { kill, start, TestClient }
 import ./gym {
-  add_row, answer_in, approve_day, ask_approval, cancel_day, day_of, head, hire, holder_of, join,
-  keyed, keys_in, make_day, named, naming, next_in, obstacle_of, propose_as, put_in_as, put_minimum,
-  refusal, reject_as, reset_wall, resets_in, routes_shown, status_of, take_out_as, with_server,
+  Tuesday, add_row, answer_in, approve_day, ask_approval, cancel_day, day_of, head, hire, holder_of,
+  join, keyed, keys_in, make_day, named, naming, obstacle_of, propose_as, put_in_as, put_minimum,
+  refusal, reject_as, resets_in, routes_shown, set_up_tuesday, status_of, take_out_as, with_server,
   withdraw_as,
 }
 
-// `a` is the id of Ann's reset of line a, and `b` is that of Bo's reset of line b.
-type Tuesday { ann: TestClient, bo: TestClient, a: Text, b: Text }
-
+// The wall before and after the day that `set_up_tuesday` makes.
 const old_wall: List<Text> = ["red V1", "blue V4", "green V4", "yellow V7"]
 const new_wall: List<Text> = ["blue V4", "red V1", "green V4", "yellow V7"]
-
-// Two resets that only work together are in the day "tue".
-fn set_up_tuesday() -> Tuesday {
-  (ann, bo) = (hire("ann"), hire("bo"))
-  add_row(["a", "b", "c", "d"])
-  reset_wall(head(), [("a", "red V1"), ("b", "blue V4"), ("c", "green V4"), ("d", "yellow V7")])
-  for (band, minimum) in [("beginner", 1), ("intermediate", 2), ("advanced", 1), ("expert", 0)] {
-    expect put_minimum(band, minimum).status() == 200
-  }
-
-  a = propose_as(ann, [("a", "blue V4")])
-  b = propose_as(bo, [("b", "red V1")])
-  for id in [a, b] { expect refusal(ask_approval(id)) == "409 same_color" }
-  expect make_day("tue").status() == 201
-  expect put_in_as(bo, "tue", b).status() == 204 and put_in_as(ann, "tue", a).status() == 204
-  Tuesday { ann, bo, a, b }
-}
 
 // Each is written as "a b red".
 fn clashes_in(day: Str) -> List<Text> {
@@ -48,27 +29,16 @@ fn bands_in(day: Str) -> List<Text> {
   })
 }
 
-test "days are listed by status, a page at a time, and a name is never reused" with scenarios {
+test "only the head setter makes a day, under a name that no day has had" with scenarios {
   with_server(() => {
     ann = hire("ann")
-    for name in ["tue", "wed", "mon"] { expect make_day(name).status() == 201 }
+    for name in ["tue", "wed"] { expect make_day(name).status() == 201 }
     expect cancel_day("wed").status() == 204
-    expect keys_in(ann.get("/days"), "days") == ["mon", "tue"]
-
-    first = ann.get("/days?limit=1")
-    expect first.json_at("days") == `[{"name":"mon","status":"open"}]`
-    second = ann.get("/days?limit=1&from={first.text_at("next")}")
-    expect keys_in(second, "days") == ["tue"] and next_in(second) is none
-    expect ann.get("/days?status=cancelled").json_at("days")
-      == `[{"name":"wed","status":"cancelled"}]`
 
     for name in ["wed", "tue"] { expect refusal(make_day(name)) == "409 name_taken" }
     expect make_day("Wed").status() == 400
     expect ann.post("/days", named("thu")).status() == 403
     expect ann.get("/days/thu").status() == 404
-    for query in ["status=pending", "limit=0", "limit=201"] {
-      expect ann.get("/days?{query}").status() == 400
-    }
   })
 }
 
@@ -237,27 +207,6 @@ test "a preview has the first 200 clashes by name, once each, and counts them al
     expect make_day("tue").status() == 201 and put_in_as(head(), "tue", id).status() == 204
     expect head().get("/days/tue").int_at("preview.clash_count") == 210
     expect clashes_in("tue") == pairs.sorted()[..200].map(((line, other)) => "{line} {other} red")
-  })
-}
-
-test "a repeated write to a day gets its first reply, and isn't done again" with scenarios {
-  with_server(() => {
-    Tuesday { ann, a, b, .. } = set_up_tuesday()
-    (remover, adder) = (keyed(ann, "out"), keyed(ann, "in"))
-    expect take_out_as(remover, "tue", a).status() == 204
-    expect put_in_as(adder, "tue", a).status() == 204
-    expect take_out_as(remover, "tue", a).status() == 204 and resets_in("tue") == [a, b]
-    expect take_out_as(ann, "tue", a).status() == 204
-    expect put_in_as(adder, "tue", a).status() == 204 and resets_in("tue") == [b]
-    expect put_in_as(ann, "tue", a).status() == 204
-
-    for _ in 0..2 {
-      expect keyed(head(), "make").post("/days", named("wed")).text_at("status") == "open"
-      expect keyed(head(), "cancel").post("/days/wed/cancel", "").status() == 204
-      expect keyed(head(), "approve").post("/days/tue/approve", naming([a, b])).status() == 204
-    }
-
-    expect refusal(keyed(head(), "make").post("/days", named("thu"))) == "409 key_reused"
   })
 }
 

@@ -148,3 +148,34 @@ pub fn routes_shown() -> List<Text> {
     "{shown.text_at("{route}.color")} V{shown.int_at("{route}.grade")}"
   })
 }
+
+// ## Gyms to start from
+
+// Returns Ann, Bo and Cy. Ann holds lines a and b, and c is unclaimed.
+pub fn set_up_shift() -> (TestClient, TestClient, TestClient) {
+  (ann, bo, cy) = (hire("ann"), hire("bo"), hire("cy"))
+  add_row(["a", "b", "c"])
+  reset_wall(head(), [("a", "red V1"), ("b", "blue V4")])
+  for line in ["a", "b"] { expect claim_as(ann, line).status() == 204 }
+  (ann, bo, cy)
+}
+
+// `a` is the id of Ann's reset of line a, and `b` is that of Bo's reset of line b.
+pub data Tuesday { ann: TestClient, bo: TestClient, a: Text, b: Text }
+
+// Two resets that only work together are in the day "tue".
+pub fn set_up_tuesday() -> Tuesday {
+  (ann, bo) = (hire("ann"), hire("bo"))
+  add_row(["a", "b", "c", "d"])
+  reset_wall(head(), [("a", "red V1"), ("b", "blue V4"), ("c", "green V4"), ("d", "yellow V7")])
+  for (band, minimum) in [("beginner", 1), ("intermediate", 2), ("advanced", 1), ("expert", 0)] {
+    expect put_minimum(band, minimum).status() == 200
+  }
+
+  a = propose_as(ann, [("a", "blue V4")])
+  b = propose_as(bo, [("b", "red V1")])
+  for id in [a, b] { expect refusal(ask_approval(id)) == "409 same_color" }
+  expect make_day("tue").status() == 201
+  expect put_in_as(bo, "tue", b).status() == 204 and put_in_as(ann, "tue", a).status() == 204
+  Tuesday { ann, bo, a, b }
+}

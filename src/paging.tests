@@ -1,8 +1,46 @@
 // Reading the lists of days and resets a page at a time.
 import server/scenarios { kill, Reply, start }
 import ./gym {
-  add_row, cancel_day, head, hire, keys_in, make_day, naming, next_in, propose_as, put_in_as,
-  refusal, reject_as, with_server,
+  add_row, ask_approval, cancel_day, head, hire, keys_in, make_day, naming, next_in, propose_as,
+  put_in_as, refusal, reject_as, with_server,
+}
+
+test "days are listed by status, in the order of their names, a page at a time" with scenarios {
+  with_server(() => {
+    ann = hire("ann")
+    for name in ["tue", "wed", "mon"] { expect make_day(name).status() == 201 }
+    expect cancel_day("wed").status() == 204
+    expect keys_in(ann.get("/days"), "days") == ["mon", "tue"]
+
+    first = ann.get("/days?limit=1")
+    expect first.json_at("days") == `[{"name":"mon","status":"open"}]`
+    second = ann.get("/days?limit=1&from={first.text_at("next")}")
+    expect keys_in(second, "days") == ["tue"] and next_in(second) is none
+    expect ann.get("/days?status=cancelled").json_at("days")
+      == `[{"name":"wed","status":"cancelled"}]`
+
+    for query in ["status=pending", "limit=0", "limit=201"] {
+      expect ann.get("/days?{query}").status() == 400
+    }
+  })
+}
+
+test "resets are listed by status, oldest first, a page at a time" with scenarios {
+  with_server(() => {
+    ann = hire("ann")
+    add_row(["a", "b", "c", "d"])
+    ids = ["d", "a", "c", "b"].map(line => propose_as(ann, [(line, "")]))
+    _ = ask_approval(ids[1])
+
+    first = ann.get("/resets?limit=2")
+    expect first.text_at("resets.0.id") == ids[0] and first.text_at("resets.1.id") == ids[2]
+    second = ann.get("/resets?limit=2&from={first.text_at("next")}")
+    expect second.text_at("resets.0.id") == ids[3] and next_in(second) is none
+
+    approved = ann.get("/resets?status=approved")
+    expect approved.int_at("resets.size") == 1 and approved.text_at("resets.0.id") == ids[1]
+    expect ann.get("/resets?status=lost").status() == 400
+  })
 }
 
 fn expect_bad_from(reply: Reply) {

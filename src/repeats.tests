@@ -1,20 +1,24 @@
-// Every write, sent again under its idempotency key.
+// Writes that are sent again under their idempotency keys. test/full_memory.stet has the repeats
+// that need a real limit on memory.
 import keys { Keys }
 import settings
 import tasks
 import server/http { Request, SignedIn }
 import server/saved_state
 import server/scenarios {
-  power_loss, Reply, served_routes, set_disk_fault, start, TestClient, wait,
+  as_user, power_loss, Reply, served_routes, set_disk_fault, start, TestClient, wait,
 }
 import server/verbs { Verbs }
 import ./access
 import ./gym {
-  add_row, claim_as, head, head_token, hire, holder_of, keyed, named, naming, plan_of, refusal,
-  release_as, with_server,
+  Tuesday, add_row, claim_as, hand_over_as, head, head_token, hire, holder_of, keyed, named, naming,
+  plan_of, put_in_as, refusal, release_as, resets_in, set_up_shift, set_up_tuesday, take_out_as,
+  with_server,
 }
 import ./main
 import ./state { database }
+
+// ## Every write
 
 // A write that was accepted. `route` is written as in "PUT /lines/:name/claim".
 type Sent { client: TestClient, route: Text, method: Text, path: Text, body: Text, reply: Reply }
@@ -125,6 +129,43 @@ test "a repeat gets its first reply with the longest names and numbers" with sce
   with_server(() => repeat_every_write(80, 64, Int.max_value()))
 }
 
+// ## Handovers and days
+
+test "a repeated handover gets its first reply, and isn't done again" with scenarios {
+  with_server(() => {
+    (ann, bo, _) = set_up_shift()
+    retrier = keyed(ann, "k")
+    expect hand_over_as(retrier, "a", "bo").status() == 204
+    expect hand_over_as(bo, "a", "cy").status() == 204
+    expect hand_over_as(retrier, "a", "bo").status() == 204 and holder_of("a") == "cy"
+    expect refusal(hand_over_as(ann, "a", "bo")) == "403 not_yours"
+    expect refusal(hand_over_as(retrier, "b", "bo")) == "409 key_reused"
+  })
+}
+
+test "a repeated write to a day gets its first reply, and isn't done again" with scenarios {
+  with_server(() => {
+    Tuesday { ann, a, b, .. } = set_up_tuesday()
+    (remover, adder) = (keyed(ann, "out"), keyed(ann, "in"))
+    expect take_out_as(remover, "tue", a).status() == 204
+    expect put_in_as(adder, "tue", a).status() == 204
+    expect take_out_as(remover, "tue", a).status() == 204 and resets_in("tue") == [a, b]
+    expect take_out_as(ann, "tue", a).status() == 204
+    expect put_in_as(adder, "tue", a).status() == 204 and resets_in("tue") == [b]
+    expect put_in_as(ann, "tue", a).status() == 204
+
+    for _ in 0..2 {
+      expect keyed(head(), "make").post("/days", named("wed")).text_at("status") == "open"
+      expect keyed(head(), "cancel").post("/days/wed/cancel", "").status() == 204
+      expect keyed(head(), "approve").post("/days/tue/approve", naming([a, b])).status() == 204
+    }
+
+    expect refusal(keyed(head(), "make").post("/days", named("thu"))) == "409 key_reused"
+  })
+}
+
+// ## Proposals
+
 // Returns a client with a key, and a proposal that has an obstacle.
 fn prepare_proposal() -> (TestClient, Text) {
   ann = hire("ann")
@@ -221,6 +262,8 @@ test "a proposal's repeat is answered while the disk is full" with scenarios {
   })
 }
 
+// ## Whose a key is, and how long it lasts
+
 // Returns Ann and Bo, in a gym whose one line, a, is bare and unclaimed.
 fn set_up_one_line() -> (TestClient, TestClient) {
   add_row(["a"])
@@ -275,5 +318,52 @@ test "a key lasts 24 hours from its first use" with scenarios {
     expect claim_as(keyed(ann, "k"), "a").status() == 204 and holder_of("a") == ""
     wait(2h)
     expect claim_as(keyed(ann, "k"), "a").status() == 204 and holder_of("a") == "ann"
+  })
+}
+
+test "a new setter may use the idempotency keys of an old one with their name" with scenarios {
+  with_server(() => {
+    line = each("a", "b")  // The old setter's request, or a different one.
+    add_row(["a", "b"])
+    expect claim_as(keyed(hire("ann"), "k"), "a").status() == 204
+    expect head().delete("/setters/ann").status() == 204
+
+    retrier = keyed(hire("ann"), "k")
+    expect claim_as(retrier, line).status() == 204 and holder_of(line) == "ann"
+
+    // The key is now the new setter's, so their own repeat isn't done again.
+    expect release_as(head(), line).status() == 204
+    expect claim_as(retrier, line).status() == 204 and holder_of(line) == ""
+  })
+}
+
+test "a name's idempotency keys are freed even if it's added as it's removed" with scenarios {
+  with_server(() => {
+    add_row(["a"])
+    expect claim_as(keyed(hire("ann"), "k"), "a").status() == 204
+    replies = simulate(only: [], () => tasks.map_index(2, i => {
+      if i == 0 { head().delete("/setters/ann") } else { head().post("/setters", named("ann")) }
+    }))
+
+    expect replies[0].status() == 204
+    ann = if replies[1].status() == 409 {
+      hire("ann")
+    } else {
+      as_user("ann").with_login(replies[1])
+    }
+
+    expect claim_as(keyed(ann, "k"), "a").status() == 204
+    expect holder_of("a") == "ann"
+  })
+}
+
+test "asking for a name that's taken leaves its holder's idempotency keys" with scenarios {
+  with_server(() => {
+    add_row(["a"])
+    retrier = keyed(each(hire("ann"), head()), "k")
+    expect claim_as(retrier, "a").status() == 204
+    expect release_as(head(), "a").status() == 204
+    expect refusal(head().post("/setters", named(retrier.name))) == "409 name_taken"
+    expect claim_as(retrier, "a").status() == 204 and holder_of("a") == ""
   })
 }

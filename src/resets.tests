@@ -1,8 +1,8 @@
 import tasks
 import server/scenarios
 import ./gym {
-  add_row, ask_approval, claim_as, head, hire, holder_of, keyed, next_in, plan_of, propose_as,
-  refusal, reject_as, release_as, reset_wall, routes_shown, status_of, with_server, withdraw_as,
+  add_row, ask_approval, claim_as, head, hire, holder_of, keyed, plan_of, propose_as, refusal,
+  reject_as, release_as, reset_wall, routes_shown, status_of, with_server, withdraw_as,
 }
 
 test "a proposal is shown to everyone" with scenarios {
@@ -105,24 +105,6 @@ test "removing a setter withdraws their pending resets" with scenarios {
     expect head().delete("/setters/ann").status() == 204
     expect status_of(anns) == "withdrawn" and status_of(bos) == "pending"
     expect ["a", "b", "c"].map(line => holder_of(line)) == ["", "bo", ""]
-  })
-}
-
-test "resets are listed by status, oldest first, a page at a time" with scenarios {
-  with_server(() => {
-    ann = hire("ann")
-    add_row(["a", "b", "c", "d"])
-    ids = ["d", "a", "c", "b"].map(line => propose_as(ann, [(line, "")]))
-    _ = ask_approval(ids[1])
-
-    first = ann.get("/resets?limit=2")
-    expect first.text_at("resets.0.id") == ids[0] and first.text_at("resets.1.id") == ids[2]
-    second = ann.get("/resets?limit=2&from={first.text_at("next")}")
-    expect second.text_at("resets.0.id") == ids[3] and next_in(second) is none
-
-    approved = ann.get("/resets?status=approved")
-    expect approved.int_at("resets.size") == 1 and approved.text_at("resets.0.id") == ids[1]
-    expect ann.get("/resets?status=lost").status() == 400
   })
 }
 

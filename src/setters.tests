@@ -1,11 +1,9 @@
 import tasks
-import server/scenarios {
-  anonymous, as_user, checkpoint, count_writes_containing, kill, start, wait,
-}
+import server/scenarios { anonymous, checkpoint, count_writes_containing, kill, start, wait }
 import server/two_worlds
 import ./gym {
-  add_row, bearer_of, claim_as, head, head_token, hire, holder_of, keyed, named, plan_of,
-  propose_as, refusal, release_as, with_server,
+  add_row, bearer_of, claim_as, head, head_token, hire, keyed, named, plan_of, propose_as, refusal,
+  with_server,
 }
 
 test "only the head setter adds setters, and their tokens outlast a crash" with scenarios {
@@ -44,53 +42,6 @@ test "a removed setter's token stays dead, even if the name is used again" with 
     new_ann = hire("ann")
     expect ann.get("/setters").status() == 401
     expect new_ann.get("/setters").status() == 200
-  })
-}
-
-test "a new setter may use the idempotency keys of an old one with their name" with scenarios {
-  with_server(() => {
-    line = each("a", "b")  // The old setter's request, or a different one.
-    add_row(["a", "b"])
-    expect claim_as(keyed(hire("ann"), "k"), "a").status() == 204
-    expect head().delete("/setters/ann").status() == 204
-
-    retrier = keyed(hire("ann"), "k")
-    expect claim_as(retrier, line).status() == 204 and holder_of(line) == "ann"
-
-    // The key is now the new setter's, so their own repeat isn't done again.
-    expect release_as(head(), line).status() == 204
-    expect claim_as(retrier, line).status() == 204 and holder_of(line) == ""
-  })
-}
-
-test "a name's idempotency keys are freed even if it's added as it's removed" with scenarios {
-  with_server(() => {
-    add_row(["a"])
-    expect claim_as(keyed(hire("ann"), "k"), "a").status() == 204
-    replies = simulate(only: [], () => tasks.map_index(2, i => {
-      if i == 0 { head().delete("/setters/ann") } else { head().post("/setters", named("ann")) }
-    }))
-
-    expect replies[0].status() == 204
-    ann = if replies[1].status() == 409 {
-      hire("ann")
-    } else {
-      as_user("ann").with_login(replies[1])
-    }
-
-    expect claim_as(keyed(ann, "k"), "a").status() == 204
-    expect holder_of("a") == "ann"
-  })
-}
-
-test "asking for a name that's taken leaves its holder's idempotency keys" with scenarios {
-  with_server(() => {
-    add_row(["a"])
-    retrier = keyed(each(hire("ann"), head()), "k")
-    expect claim_as(retrier, "a").status() == 204
-    expect release_as(head(), "a").status() == 204
-    expect refusal(head().post("/setters", named(retrier.name))) == "409 name_taken"
-    expect claim_as(retrier, "a").status() == 204 and holder_of("a") == ""
   })
 }
 
