@@ -13,11 +13,11 @@ import server/saved_state
 import ./access
 import ./bands
 import ./claims
-import ./days
+import ./days_api
 import ./lines
 import ./refusals
 import ./repeats { max_kept_response }
-import ./resets
+import ./resets_api
 import ./setters
 import ./state { database, head_role }
 
@@ -26,8 +26,8 @@ fn add_routes(edit router: http.Router<Text>) {
   lines.add_routes(edit router)
   claims.add_routes(edit router)
   bands.add_routes(edit router)
-  resets.add_routes(edit router)
-  days.add_routes(edit router)
+  resets_api.add_routes(edit router)
+  days_api.add_routes(edit router)
   router.health("/healthz", () => true)
 }
 

@@ -8,7 +8,7 @@ import json
 import sha256
 import server/http { Created, Reply, Request, Response, SignedIn }
 import server/saved_state
-import ./resets { ResetView }
+import ./resets_api { ResetView }
 import ./state { database, Plan, State }
 
 // Once memory is half full, the store keeps no larger reply than this, and a repeat then gets 409.

@@ -1,4 +1,4 @@
-// The routes for setting days. scheduling.stet makes their changes.
+// The API for setting days. scheduling.stet makes their changes.
 import error
 import json { Json }
 import server/http { Created, Reply, Request, Response, SignedIn, Staff }

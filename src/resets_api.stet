@@ -1,4 +1,4 @@
-// The routes for resets. planning.stet makes their changes.
+// The API for resets. planning.stet makes their changes.
 import error
 import json { Json }
 import server/http { Request, Response, SignedIn, Staff }
