@@ -6,7 +6,7 @@ import server/saved_state { Tx }
 import server/verbs { Verbs }
 import ./access
 import ./lines
-import ./planning
+import ./resets
 import ./state { Claim, database, head_role, Name, Reset, State }
 
 pub fn add_routes(edit router: http.Router<Text>) {
@@ -62,7 +62,7 @@ fn post_handover(
     claim every id: Text { identical(state.resets.row(id), (old state).resets.row(id)) }
     claim if succeeds and (old state).is_valid() {
       every id: Text {
-        if planning.is_pending_on(state, id, name) { state.resets.row(id)?.setter == handover.to }
+        if resets.is_pending_on(state, id, name) { state.resets.row(id)?.setter == handover.to }
       }
     }
 
@@ -93,7 +93,7 @@ fn claim_line(edit state: State, setter: Str, name: Str) {
 spec fn can_release(state: State, tx: Tx, name: Str) -> Bool {
   state.claims.row(name) is some(held)
     and (held.setter == tx.user_id or tx.role == head_role)
-    and not planning.is_planned(state, name)
+    and not resets.is_planned(state, name)
 }
 
 fn release(edit state: State, tx: Tx, name: Str) {
@@ -106,10 +106,10 @@ fn release(edit state: State, tx: Tx, name: Str) {
 
   if held.reset is some(id) {
     prove if state.is_valid() {
-      planning.is_pending_on(state, id, name) and planning.is_planned(state, name)
+      resets.is_pending_on(state, id, name) and resets.is_planned(state, name)
     }
 
-    fail planning.in_pending_reset(name, id)
+    fail resets.in_pending_reset(name, id)
   }
 
   state.claims.remove(name)
@@ -118,7 +118,7 @@ fn release(edit state: State, tx: Tx, name: Str) {
 spec fn can_hand_over(state: State, setter: Str, name: Str, to: Str) -> Bool {
   state.claims.row(name)?.setter == setter
     and state.is_setter(to)
-    and (to == setter or not planning.is_planned(state, name))
+    and (to == setter or not resets.is_planned(state, name))
 }
 
 fn hand_line_over(edit state: State, setter: Str, name: Str, to: Str) {
@@ -135,10 +135,10 @@ fn hand_line_over(edit state: State, setter: Str, name: Str, to: Str) {
   // Otherwise the old holder's reset would be left to change a line that's no longer theirs.
   if held.reset is some(id) {
     prove if state.is_valid() {
-      planning.is_pending_on(state, id, name) and planning.is_planned(state, name)
+      resets.is_pending_on(state, id, name) and resets.is_planned(state, name)
     }
 
-    fail planning.in_pending_reset(name, id)
+    fail resets.in_pending_reset(name, id)
   }
 
   state.claims.put(name, Claim { setter: to })
@@ -201,7 +201,7 @@ pub fn release_all(edit state: State, setter: Str) {
           and identical(state.resets.row(id), some(Reset { ..was, status: :withdrawn, day: none })))
     }
 
-    if state.claims.get(name)?.reset is some(id) { planning.set_aside(edit state, id, :withdrawn) }
+    if state.claims.get(name)?.reset is some(id) { resets.set_aside(edit state, id, :withdrawn) }
     state.claims.remove(name)
   }
 }

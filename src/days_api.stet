@@ -1,21 +1,19 @@
-// The API for setting days. scheduling.stet makes their changes.
-import error
+// The API for setting days. days.stet makes their changes.
 import json { Json }
 import server/http { Created, Reply, Request, Response, SignedIn, Staff }
-import server/saved_state { Tx }
 import server/verbs { Verbs }
 import ./access
+import ./days { is_in, is_open }
 import ./paging { PageSize }
-import ./scheduling { is_in, is_open }
-import ./state { database, Day, DayStatus, head_role, Name, State }
+import ./state { database, DayStatus, head_role, Name, State }
 import ./wall { Preview }
 
 pub fn add_routes(edit router: http.Router<Text>) {
   router.read("GET /days", list)
   router.read("GET /days/:name", show)
   router.write("POST /days", add)
-  router.write("PUT /days/:name/resets/:id", put_reset)
-  router.write("DELETE /days/:name/resets/:id", delete_reset)
+  router.write("PUT /days/:name/resets/:id", put_in)
+  router.write("DELETE /days/:name/resets/:id", take_out)
   router.write("POST /days/:name/cancel", cancel)
   router.write("POST /days/:name/approve", approve)
 }
@@ -54,19 +52,15 @@ fn view(state: State, name: Str) -> DayView {
   // With the claim on `approve`, this says that the preview tells the truth.
   claim if succeeds { (result.preview is not none) == is_open(state, name) }
   claim if succeeds and state.is_valid() and result.preview is some(shown) {
-    shown.is_clear() == wall.is_sound(state, scheduling.plan_of(state, name))
+    shown.is_clear() == wall.is_sound(state, days.plan_of(state, name))
   }
 
   claim if succeeds {
     every id: Text { result.resets.has(id) == is_in(state, name, id) }
   }
 
-  status = scheduling.find(state, name).status
-  preview = if status == :open {
-    wall.preview(state, scheduling.plan_of(state, name))
-  } else {
-    none
-  }
+  status = days.find(state, name).status
+  preview = if status == :open { wall.preview(state, days.plan_of(state, name)) } else { none }
 
   DayView { name, status, resets: state.resets_in(name), preview }
 }
@@ -84,40 +78,30 @@ fn add(caller: Staff<Text>, request: Request, new: NewDay) -> Response {
     claim state.has_same_minimums(old state) and state.has_same_links(old state)
 
     access.require_head(tx)
-    if state.days.has(new.name) {
-      fail error.conflict("a day already has that name", code: "name_taken")
-    }
-
-    state.days.insert(new.name, Day {})
+    days.add(edit state, new.name)
     Created(view(state, new.name)).respond()
   })
 }
 
-spec fn can_move(state: State, tx: Tx, name: Str, id: Str) -> Bool {
-  is_open(state, name)
-    and state.resets.row(id) is some(reset)
-    and (reset.setter == tx.user_id or tx.role == head_role)
-}
-
-fn put_reset(caller: SignedIn<Text>, request: Request, name: Name, id: Str) -> Response {
+fn put_in(caller: SignedIn<Text>, request: Request, name: Name, id: Str) -> Response {
   database.write(request, caller, (state, tx) => {
     claim succeeds
-      == (can_move(old state, tx, name, id)
+      == (days.can_move(old state, tx, name, id)
         and (old state).resets.row(id) is some(reset)
         and reset.status == :pending
         and (reset.day is none or reset.day == name))
     claim if succeeds { is_in(state, name, id) }
     claim state.resets.differs_only_at((old state).resets, id)
 
-    scheduling.put_in(edit state, tx, name, id)
+    days.put_in(edit state, tx, name, id)
     http.empty(204)
   })
 }
 
-fn delete_reset(caller: SignedIn<Text>, request: Request, name: Name, id: Str) -> Response {
+fn take_out(caller: SignedIn<Text>, request: Request, name: Name, id: Str) -> Response {
   database.write(request, caller, (state, tx) => {
     claim if (old state).is_valid() {
-      succeeds == (can_move(old state, tx, name, id) and is_in(old state, name, id))
+      succeeds == (days.can_move(old state, tx, name, id) and is_in(old state, name, id))
     }
 
     claim if succeeds {
@@ -126,7 +110,7 @@ fn delete_reset(caller: SignedIn<Text>, request: Request, name: Name, id: Str) -
 
     claim state.resets.differs_only_at((old state).resets, id)
 
-    scheduling.take_out(edit state, tx, name, id)
+    days.take_out(edit state, tx, name, id)
     http.empty(204)
   })
 }
@@ -142,7 +126,7 @@ fn cancel(caller: Staff<Text>, request: Request, name: Name) -> Response {
     claim state.has_same_minimums(old state) and state.has_same_links(old state)
 
     access.require_head(tx)
-    scheduling.cancel(edit state, name)
+    days.cancel(edit state, name)
     http.empty(204)
   })
 }
@@ -155,8 +139,8 @@ fn approve(caller: Staff<Text>, request: Request, name: Name, approval: Approval
     claim if (old state).is_valid() {
       succeeds
         == (tx.role == head_role
-          and scheduling.is_ready(old state, name, approval.resets)
-          and wall.is_sound(old state, scheduling.plan_of(old state, name)))
+          and days.is_ready(old state, name, approval.resets)
+          and wall.is_sound(old state, days.plan_of(old state, name)))
     }
 
     // All that the head setter named goes up, and nothing that they didn't look over.
@@ -173,7 +157,7 @@ fn approve(caller: Staff<Text>, request: Request, name: Name, approval: Approval
     claim state.has_same_minimums(old state) and state.has_same_links(old state)
 
     access.require_head(tx)
-    scheduling.approve(edit state, name, approval.resets)
+    days.approve(edit state, name, approval.resets)
     http.empty(204)
   })
 }

@@ -1,13 +1,12 @@
-// The API for resets. planning.stet makes their changes.
-import error
+// The API for resets. resets.stet makes their changes.
 import json { Json }
 import server/http { Request, Response, SignedIn, Staff }
 import server/verbs { Verbs }
 import ./access
 import ./paging { PageSize }
-import ./planning
 import ./refusals { Refusal }
 import ./repeats
+import ./resets
 import ./state { database, head_role, Name, Plan, Reset, State, Status }
 
 pub fn add_routes(edit router: http.Router<Text>) {
@@ -73,8 +72,8 @@ pub data ResetView {
 pub ResetView is Json { writes_null = true }
 
 fn view(state: State, id: Str) -> ResetView {
-  reset = planning.find(state, id)
-  obstacle = if reset.status == :pending { planning.obstacle_to(state, reset) } else { none }
+  reset = resets.find(state, id)
+  obstacle = if reset.status == :pending { resets.obstacle_to(state, reset) } else { none }
   Reset { setter, status, proposed_at, day, plan } = take reset
   ResetView { id, setter, status, proposed_at, day, lines: plan, obstacle }
 }
@@ -99,7 +98,7 @@ spec fn is_proposal(state: State, id: Str, setter: Str, plan: Plan) -> Bool {
 fn propose(caller: SignedIn<Text>, request: Request, body: http.Body, new: NewReset) -> Response {
   repeats.write_proposal(request, caller, body, new.lines, (state, tx) => {
     claim if (old state).is_valid() {
-      succeeds == planning.can_propose(old state, tx.user_id, new.lines)
+      succeeds == resets.can_propose(old state, tx.user_id, new.lines)
     }
 
     claim if succeeds {
@@ -110,7 +109,7 @@ fn propose(caller: SignedIn<Text>, request: Request, body: http.Body, new: NewRe
 
     id = tx.new_id()
     reset = Reset { setter: tx.user_id, plan: new.lines, proposed_at: tx.now }
-    planning.propose(edit state, id, reset)
+    resets.propose(edit state, id, reset)
 
     // This is the saved reset that the claim above asks for.
     prove (old state).resets.row(id) is none and is_proposal(state, id, tx.user_id, new.lines)
@@ -126,11 +125,7 @@ fn withdraw(caller: SignedIn<Text>, request: Request, id: Str) -> Response {
         and reset.setter == tx.user_id)
     claim if succeeds { state.resets.row(id)?.status == :withdrawn }
 
-    if planning.find(state, id).setter != tx.user_id {
-      fail error.forbidden("that reset is another setter's", code: "not_yours")
-    }
-
-    planning.set_aside(edit state, id, :withdrawn)
+    resets.withdraw(edit state, tx.user_id, id)
     http.empty(204)
   })
 }
@@ -142,7 +137,7 @@ fn reject(caller: Staff<Text>, request: Request, id: Str) -> Response {
     claim state.has_same_minimums(old state) and state.has_same_links(old state)
 
     access.require_head(tx)
-    planning.set_aside(edit state, id, :rejected)
+    resets.reject(edit state, id)
     http.empty(204)
   })
 }
@@ -151,14 +146,14 @@ fn approve(caller: Staff<Text>, request: Request, id: Str) -> Response {
   database.write(request, caller, (state, tx) => {
     // Nothing else in this change can turn a sound reset away.
     claim if (old state).is_valid() {
-      succeeds == (tx.role == head_role and planning.can_approve(old state, id))
+      succeeds == (tx.role == head_role and resets.can_approve(old state, id))
     }
 
     claim if succeeds { state.resets.row(id)?.status == :approved }
     claim state.has_same_minimums(old state) and state.has_same_links(old state)
 
     access.require_head(tx)
-    planning.approve(edit state, id)
+    resets.approve(edit state, id)
     http.empty(204)
   })
 }

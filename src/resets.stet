@@ -1,4 +1,4 @@
-// A reset's life, from its proposal to the decision on it.
+// A reset's life, from its proposal to the decision on it. resets_api.stet has the requests.
 import error
 import ./refusals { Refusal }
 import ./state { Claim, Plan, Reset, State, Status }
@@ -45,7 +45,7 @@ pub fn propose(edit state: State, id: Str, reset: Reset) {
   }
 
   state.resets.insert(id, reset)
-  put_claims(edit state, reset.plan, Claim { setter: reset.setter, reset: id })
+  hold_lines(edit state, reset.plan, Claim { setter: reset.setter, reset: id })
 }
 
 pub fn find_pending(state: State, id: Str) -> Reset {
@@ -80,7 +80,7 @@ pub fn approve(edit state: State, id: Str) {
   if reset.day is some(day) { fail in_day(day) }
   wall.put_up(edit state, reset.plan)
   state.resets.put(id, Reset { ..reset, status: :approved })
-  remove_claims(edit state, reset.plan)
+  release_lines(edit state, reset.plan)
 }
 
 // Why `approve` would refuse this pending reset now.
@@ -92,6 +92,16 @@ pub fn obstacle_to(state: State, reset: Reset) -> Refusal? {
   day = reset.day else return wall.obstacle_to(state, reset.plan)
   refusals.describe(in_day(day))
 }
+
+pub fn withdraw(edit state: State, setter: Str, id: Str) {
+  if find(state, id).setter != setter {
+    fail error.forbidden("that reset is another setter's", code: "not_yours")
+  }
+
+  set_aside(edit state, id, :withdrawn)
+}
+
+pub fn reject(edit state: State, id: Str) { set_aside(edit state, id, :rejected) }
 
 // Ends a reset without touching the wall, and takes it out of its day. Its setter keeps the lines,
 // and so can propose another.
@@ -107,7 +117,7 @@ pub fn set_aside(edit state: State, id: Str, status: Status) {
 
   reset = find_pending(state, id)
   state.resets.put(id, Reset { ..reset, status, day: none })
-  put_claims(edit state, reset.plan, Claim { setter: reset.setter })
+  hold_lines(edit state, reset.plan, Claim { setter: reset.setter })
 }
 
 pub fn in_pending_reset(line: Str, id: Str) -> error.Error {
@@ -121,7 +131,8 @@ pub fn in_day(day: Str) -> error.Error {
   refusals.conflict("in_day", `that reset is in the open day {day}`, [("day", day)])
 }
 
-fn put_claims(edit state: State, plan: Plan, held: Claim) {
+// Gives each of the plan's lines this claim.
+fn hold_lines(edit state: State, plan: Plan, held: Claim) {
   claim every line: Text {
     state.claims.row(line) == if plan.has(line) { some(held) } else { (old state).claims.row(line) }
   }
@@ -129,7 +140,7 @@ fn put_claims(edit state: State, plan: Plan, held: Claim) {
   for line, _ in plan { state.claims.put(line, held) }
 }
 
-pub fn remove_claims(edit state: State, plan: Plan) {
+pub fn release_lines(edit state: State, plan: Plan) {
   claim every line: Text {
     state.claims.row(line) == if plan.has(line) { none } else { (old state).claims.row(line) }
   }

@@ -1,7 +1,7 @@
-// A setting day's life, from its making to the decision on it.
+// A setting day's life, from its making to the decision on it. days_api.stet has the requests.
 import error
 import server/saved_state { Tx }
-import ./planning
+import ./resets
 import ./state { Day, head_role, Plan, Reset, Route, State }
 import ./wall
 
@@ -13,6 +13,14 @@ pub spec fn is_open(state: State, name: Str) -> Bool { state.days.row(name)?.sta
 
 pub spec fn is_in(state: State, name: Str, id: Str) -> Bool { state.resets.row(id)?.day == name }
 
+pub fn add(edit state: State, name: Str) {
+  if state.days.has(name) {
+    fail error.conflict("a day already has that name", code: "name_taken")
+  }
+
+  state.days.insert(name, Day {})
+}
+
 fn check_open(state: State, name: Str) {
   day = find(state, name)
   if day.status != :open {
@@ -20,10 +28,16 @@ fn check_open(state: State, name: Str) {
   }
 }
 
+pub spec fn can_move(state: State, tx: Tx, name: Str, id: Str) -> Bool {
+  is_open(state, name)
+    and state.resets.row(id) is some(reset)
+    and (reset.setter == tx.user_id or tx.role == head_role)
+}
+
 // The refusals that putting a reset in and taking it out share, in the order that they're given.
 fn check_move(state: State, tx: Tx, name: Str, id: Str) {
   _ = find(state, name)
-  if planning.find(state, id).setter != tx.user_id and tx.role != head_role {
+  if resets.find(state, id).setter != tx.user_id and tx.role != head_role {
     fail error.forbidden("that reset is another setter's", code: "not_yours")
   }
 
@@ -32,10 +46,10 @@ fn check_move(state: State, tx: Tx, name: Str, id: Str) {
 
 pub fn put_in(edit state: State, tx: Tx, name: Str, id: Str) {
   check_move(state, tx, name, id)
-  reset = planning.find_pending(state, id)
+  reset = resets.find_pending(state, id)
   if reset.day is some(day) {
     if day == name { return }
-    fail planning.in_day(day)
+    fail resets.in_day(day)
   }
 
   state.resets.put(id, Reset { ..reset, day: name })
@@ -43,8 +57,8 @@ pub fn put_in(edit state: State, tx: Tx, name: Str, id: Str) {
 
 pub fn take_out(edit state: State, tx: Tx, name: Str, id: Str) {
   check_move(state, tx, name, id)
-  if planning.find(state, id).day != name { fail error.not_found("that reset isn't in that day") }
-  state.resets.put(id, Reset { ..planning.find_pending(state, id), day: none })
+  if resets.find(state, id).day != name { fail error.not_found("that reset isn't in that day") }
+  state.resets.put(id, Reset { ..resets.find_pending(state, id), day: none })
 }
 
 // The day's resets stay pending.
@@ -90,8 +104,8 @@ pub fn plan_of(state: State, name: Str) -> Plan {
   }
 
   var plan = Plan()
-  resets = state.resets.all_with_key(it => it.day, name).to_map()
-  for _, reset in resets {
+  held = state.resets.all_with_key(it => it.day, name).to_map()
+  for _, reset in held {
     invariant if state.is_valid() and is_open(state, name) {
       every line: Text {
         plan.get(line)
@@ -147,7 +161,7 @@ pub fn approve(edit state: State, name: Str, named: [Text]) {
   plan = plan_of(state, name)
   wall.put_up(edit state, plan)
   mark_approved(edit state, name)
-  planning.remove_claims(edit state, plan)
+  resets.release_lines(edit state, plan)
   state.days.put(name, Day { status: :approved })
 }
 
