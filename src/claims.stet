@@ -1,82 +1,16 @@
-// Claiming a line, handing it over and letting it go.
+// Claiming a line, handing it over and letting it go. claims_api.stet has the requests.
 import error
-import json { Json }
-import server/http { Request, Response, SignedIn }
 import server/saved_state { Tx }
-import server/verbs { Verbs }
-import ./access
 import ./lines
 import ./resets
-import ./state { Claim, database, head_role, Name, Reset, State }
+import ./state { Claim, head_role, Reset, State }
 
-pub fn add_routes(edit router: http.Router<Text>) {
-  router.write("PUT /lines/:name/claim", put_claim)
-  router.write("DELETE /lines/:name/claim", delete_claim)
-  router.write("POST /lines/:name/handover", post_handover)
-}
-
-fn put_claim(caller: SignedIn<Text>, request: Request, name: Name) -> Response {
-  database.write(request, caller, (state, tx) => {
-    claim succeeds == (state.is_setter(tx.user_id) and can_claim(old state, tx.user_id, name))
-    claim if succeeds { state.claims.row(name)?.setter == tx.user_id }
-
-    access.require_setter(state, tx)
-    claim_line(edit state, tx.user_id, name)
-    http.empty(204)
-  })
-}
-
-fn delete_claim(caller: SignedIn<Text>, request: Request, name: Name) -> Response {
-  database.write(request, caller, (state, tx) => {
-    claim if (old state).is_valid() { succeeds == can_release(old state, tx, name) }
-    claim if succeeds { state.claims.row(name) is none }
-
-    release(edit state, tx, name)
-    http.empty(204)
-  })
-}
-
-data Handover is Json { to: Name }
-
-// `name` isn't a `Name`, since a misspelled one would then get its 404 before a bad body's 400.
-fn post_handover(
-  caller: SignedIn<Text>,
-  request: Request,
-  name: Str,
-  handover: Handover,
-) -> Response {
-  database.write(request, caller, (state, tx) => {
-    claim if (old state).is_valid() {
-      succeeds == can_hand_over(old state, tx.user_id, name, handover.to)
-    }
-
-    claim if succeeds { state.claims.row(name)?.setter == handover.to }
-    claim if fails or handover.to == tx.user_id {
-      state.claims.row(name) == (old state).claims.row(name)
-    }
-
-    claim state.claims.differs_only_at((old state).claims, name)
-    claim every line: Text { state.routes.row(line) == (old state).routes.row(line) }
-
-    // Nobody loses a reset, or is given a line that another setter's reset can still change.
-    claim every id: Text { identical(state.resets.row(id), (old state).resets.row(id)) }
-    claim if succeeds and (old state).is_valid() {
-      every id: Text {
-        if resets.is_pending_on(state, id, name) { state.resets.row(id)?.setter == handover.to }
-      }
-    }
-
-    hand_line_over(edit state, tx.user_id, name, handover.to)
-    http.empty(204)
-  })
-}
-
-spec fn can_claim(state: State, setter: Str, name: Str) -> Bool {
+pub spec fn can_claim(state: State, setter: Str, name: Str) -> Bool {
   state.lines.row(name) is not none
     and (state.claims.row(name) is none or state.claims.row(name)?.setter == setter)
 }
 
-fn claim_line(edit state: State, setter: Str, name: Str) {
+pub fn claim_line(edit state: State, setter: Str, name: Str) {
   // The rules would hold if every claim were refused, so this says when one is granted.
   claim succeeds == can_claim(old state, setter, name)
   claim if succeeds { state.claims.row(name)?.setter == setter }
@@ -90,13 +24,13 @@ fn claim_line(edit state: State, setter: Str, name: Str) {
   state.claims.insert(name, Claim { setter })
 }
 
-spec fn can_release(state: State, tx: Tx, name: Str) -> Bool {
+pub spec fn can_release(state: State, tx: Tx, name: Str) -> Bool {
   state.claims.row(name) is some(held)
     and (held.setter == tx.user_id or tx.role == head_role)
     and not resets.is_planned(state, name)
 }
 
-fn release(edit state: State, tx: Tx, name: Str) {
+pub fn release(edit state: State, tx: Tx, name: Str) {
   claim if (old state).is_valid() { succeeds == can_release(old state, tx, name) }
 
   held = state.claims.get(name) else fail error.not_found("there's no such claim")
@@ -115,13 +49,13 @@ fn release(edit state: State, tx: Tx, name: Str) {
   state.claims.remove(name)
 }
 
-spec fn can_hand_over(state: State, setter: Str, name: Str, to: Str) -> Bool {
+pub spec fn can_hand_over(state: State, setter: Str, name: Str, to: Str) -> Bool {
   state.claims.row(name)?.setter == setter
     and state.is_setter(to)
     and (to == setter or not resets.is_planned(state, name))
 }
 
-fn hand_line_over(edit state: State, setter: Str, name: Str, to: Str) {
+pub fn hand_over(edit state: State, setter: Str, name: Str, to: Str) {
   claim if (old state).is_valid() { succeeds == can_hand_over(old state, setter, name, to) }
 
   held = state.claims.get(name) else fail error.not_found("there's no such claim")

@@ -12,7 +12,7 @@ import server/http
 import server/saved_state
 import ./access
 import ./bands
-import ./claims
+import ./claims_api
 import ./days_api
 import ./lines
 import ./refusals
@@ -24,7 +24,7 @@ import ./state { database, head_role }
 fn add_routes(edit router: http.Router<Text>) {
   setters.add_routes(edit router)
   lines.add_routes(edit router)
-  claims.add_routes(edit router)
+  claims_api.add_routes(edit router)
   bands.add_routes(edit router)
   resets_api.add_routes(edit router)
   days_api.add_routes(edit router)
