@@ -11,21 +11,21 @@ import server/config
 import server/http
 import server/saved_state
 import ./access
-import ./bands
+import ./bands_api
 import ./claims_api
 import ./days_api
-import ./lines
+import ./lines_api
 import ./refusals
 import ./repeats { max_kept_response }
 import ./resets_api
-import ./setters
+import ./setters_api
 import ./state { database, head_role }
 
 fn add_routes(edit router: http.Router<Text>) {
-  setters.add_routes(edit router)
-  lines.add_routes(edit router)
+  setters_api.add_routes(edit router)
+  lines_api.add_routes(edit router)
   claims_api.add_routes(edit router)
-  bands.add_routes(edit router)
+  bands_api.add_routes(edit router)
   resets_api.add_routes(edit router)
   days_api.add_routes(edit router)
   router.health("/healthz", () => true)
