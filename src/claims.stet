@@ -24,6 +24,16 @@ pub fn claim_line(edit state: State, setter: Str, name: Str) {
   state.claims.insert(name, Claim { setter })
 }
 
+// The claim on a line, for a setter who wants to give it up.
+fn find_own(state: State, name: Str, setter: Str, may_be_anyones: Bool = false) -> Claim {
+  held = state.claims.get(name) else fail error.not_found("there's no such claim")
+  if held.setter != setter and not may_be_anyones {
+    fail error.forbidden("that claim is another setter's", code: "not_yours")
+  }
+
+  held
+}
+
 pub spec fn can_release(state: State, tx: Tx, name: Str) -> Bool {
   state.claims.row(name) is some(held)
     and (held.setter == tx.user_id or tx.role == head_role)
@@ -33,19 +43,8 @@ pub spec fn can_release(state: State, tx: Tx, name: Str) -> Bool {
 pub fn release(edit state: State, tx: Tx, name: Str) {
   claim if (old state).is_valid() { succeeds == can_release(old state, tx, name) }
 
-  held = state.claims.get(name) else fail error.not_found("there's no such claim")
-  if held.setter != tx.user_id and tx.role != head_role {
-    fail error.forbidden("that claim is another setter's", code: "not_yours")
-  }
-
-  if held.reset is some(id) {
-    prove if state.is_valid() {
-      resets.is_pending_on(state, id, name) and resets.is_planned(state, name)
-    }
-
-    fail resets.in_pending_reset(name, id)
-  }
-
+  held = find_own(state, name, tx.user_id, may_be_anyones: tx.role == head_role)
+  resets.check_not_planned(state, name, held)
   state.claims.remove(name)
 }
 
@@ -58,23 +57,12 @@ pub spec fn can_hand_over(state: State, setter: Str, name: Str, to: Str) -> Bool
 pub fn hand_over(edit state: State, setter: Str, name: Str, to: Str) {
   claim if (old state).is_valid() { succeeds == can_hand_over(old state, setter, name, to) }
 
-  held = state.claims.get(name) else fail error.not_found("there's no such claim")
-  if held.setter != setter {
-    fail error.forbidden("that claim is another setter's", code: "not_yours")
-  }
-
+  held = find_own(state, name, setter)
   if not state.has_setter(to) { fail error.not_found("there's no such setter") }
   if to == setter { return }
 
   // Otherwise the old holder's reset would be left to change a line that's no longer theirs.
-  if held.reset is some(id) {
-    prove if state.is_valid() {
-      resets.is_pending_on(state, id, name) and resets.is_planned(state, name)
-    }
-
-    fail resets.in_pending_reset(name, id)
-  }
-
+  resets.check_not_planned(state, name, held)
   state.claims.put(name, Claim { setter: to })
 }
 

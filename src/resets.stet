@@ -16,6 +16,22 @@ pub spec fn is_pending_on(state: State, id: Str, line: Str) -> Bool {
   state.resets.row(id) is some(reset) and reset.status == :pending and reset.plan.has(line)
 }
 
+// Refuses a line that's in a pending reset. `held` is its claim.
+pub fn check_not_planned(state: State, line: Str, held: Claim) {
+  claim succeeds == (held.reset is none)
+  claim if state.is_valid() and state.claims.row(line) == held {
+    succeeds == not is_planned(state, line)
+  }
+
+  id = held.reset else return
+  prove if state.is_valid() and state.claims.row(line) == held { is_pending_on(state, id, line) }
+
+  fail refusals.conflict("in_pending_reset", `{line} is in the pending reset {id}`, [
+    ("line", line),
+    ("id", id),
+  ])
+}
+
 pub spec fn can_propose(state: State, setter: Str, plan: Plan) -> Bool {
   every line: Text {
     if plan.has(line) {
@@ -30,18 +46,9 @@ pub fn propose(edit state: State, id: Str, reset: Reset) {
   claim if succeeds { identical(state.resets.row(id), some(reset)) }
 
   for line, _ in reset.plan {
-    held = state.claims.get(line)
-    if held?.setter != reset.setter {
-      fail refusals.conflict("not_claimed", `you haven't claimed {line}`, [("line", line)])
-    }
-
-    if held?.reset is some(other) {
-      prove if state.is_valid() {
-        is_pending_on(state, other, line) and is_planned(state, line)
-      }
-
-      fail in_pending_reset(line, other)
-    }
+    held = state.claims.get(line) else fail not_claimed(line)
+    if held.setter != reset.setter { fail not_claimed(line) }
+    check_not_planned(state, line, held)
   }
 
   state.resets.insert(id, reset)
@@ -120,11 +127,8 @@ pub fn set_aside(edit state: State, id: Str, status: Status) {
   hold_lines(edit state, reset.plan, Claim { setter: reset.setter })
 }
 
-pub fn in_pending_reset(line: Str, id: Str) -> error.Error {
-  refusals.conflict("in_pending_reset", `{line} is in the pending reset {id}`, [
-    ("line", line),
-    ("id", id),
-  ])
+fn not_claimed(line: Str) -> error.Error {
+  refusals.conflict("not_claimed", `you haven't claimed {line}`, [("line", line)])
 }
 
 pub fn in_day(day: Str) -> error.Error {
