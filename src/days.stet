@@ -63,17 +63,22 @@ pub fn take_out(edit state: State, tx: Tx, name: Str, id: Str) {
 
 // The day's resets stay pending.
 pub fn cancel(edit state: State, name: Str) {
+  claim every id: Text {
+    if succeeds and is_in(old state, name, id) { state.resets.row(id)?.day is none }
+  }
+
   check_open(state, name)
-  empty(edit state, name)
+  update_resets(edit state, name, reset => Reset { ..reset, day: none })
   state.days.put(name, Day { status: :cancelled })
 }
 
-fn empty(edit state: State, name: Str) {
+// Changes each of the day's resets, and no others.
+fn update_resets(edit state: State, name: Str, change: pure fn(Reset) -> Reset) {
   claim every id: Text {
     identical(
       state.resets.row(id),
       if (old state).resets.row(id) is some(was) and was.day == name {
-        some(Reset { ..was, day: none })
+        some(change(was))
       } else {
         (old state).resets.row(id)
       },
@@ -81,7 +86,7 @@ fn empty(edit state: State, name: Str) {
   }
 
   for id, reset in state.resets.all_with_key(it => it.day, name).to_map() {
-    state.resets.put(id, Reset { ..reset, day: none })
+    state.resets.put(id, change(reset))
   }
 }
 
@@ -160,7 +165,7 @@ pub fn approve(edit state: State, name: Str, named: [Text]) {
   check_ready(state, name, named)
   plan = plan_of(state, name)
   wall.put_up(edit state, plan)
-  mark_approved(edit state, name)
+  update_resets(edit state, name, reset => Reset { ..reset, status: :approved })
   resets.release_lines(edit state, plan)
   state.days.put(name, Day { status: :approved })
 }
@@ -175,22 +180,5 @@ fn check_ready(state: State, name: Str, named: [Text]) {
 
   if named.is_empty() {
     fail error.conflict("that day has no resets", code: "empty_day")
-  }
-}
-
-fn mark_approved(edit state: State, name: Str) {
-  claim every id: Text {
-    identical(
-      state.resets.row(id),
-      if (old state).resets.row(id) is some(was) and was.day == name {
-        some(Reset { ..was, status: :approved })
-      } else {
-        (old state).resets.row(id)
-      },
-    )
-  }
-
-  for id, reset in state.resets.all_with_key(it => it.day, name).to_map() {
-    state.resets.put(id, Reset { ..reset, status: :approved })
   }
 }
