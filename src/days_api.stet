@@ -1,11 +1,12 @@
 // The API for setting days. days.stet makes their changes.
+import format
 import json { Json }
 import server/http { Created, Reply, Request, Response, SignedIn, Staff }
 import server/verbs { Verbs }
 import ./access
 import ./days { is_in, is_open }
-import ./paging { PageSize }
-import ./state { database, DayStatus, head_role, Name, State }
+import ./paging { PagedList }
+import ./state { database, Day, DayStatus, head_role, Name, State }
 import ./wall { Preview }
 
 pub fn add_routes(edit router: http.Router<Text>) {
@@ -23,27 +24,17 @@ data Summary is Json { name: Text, status: DayStatus }
 data SummaryPage { days: List<Summary>, next: Text? }
 SummaryPage is Json { writes_null = true }
 
-data Wanted is http.Query { status: DayStatus = :open, from: Text = "", limit: PageSize = 50 }
+data Wanted is http.Query { status: DayStatus = :open, range: format.Flat<paging.Range> }
 
 fn list(_: SignedIn<Text>, request: Request, wanted: Wanted) -> SummaryPage {
   database.read(request, state => {
     rows = state.days.all_with_key(it => it.status, wanted.status.name)
-    page = paging.page(
-      rows,
-      "{wanted.status}-days",
-      wanted.from,
-      wanted.limit,
-      name => has_been(state, name, wanted.status),
-      (name, day) => Summary { name, status: day.status },
-    )
+    page = PagedList.days(wanted.status).page(state, rows, wanted.range.value, summarize)
     SummaryPage { days: page.items, next: page.next }
   })
 }
 
-// A day starts out open, is decided at most once, and is never removed.
-fn has_been(state: State, name: Str, status: DayStatus) -> Bool {
-  state.days.get(name) is some(day) and (status == :open or day.status == status)
-}
+fn summarize(name: Text, day: Day) -> Summary { Summary { name, status: day.status } }
 
 data DayView { name: Text, status: DayStatus, resets: List<Text>, preview: Preview? }
 DayView is Json { writes_null = true }

@@ -1,9 +1,10 @@
 // The API for resets. resets.stet makes their changes.
+import format
 import json { Json }
 import server/http { Request, Response, SignedIn, Staff }
 import server/verbs { Verbs }
 import ./access
-import ./paging { PageSize }
+import ./paging { PagedList }
 import ./refusals { Refusal }
 import ./repeats
 import ./resets
@@ -26,36 +27,20 @@ Summary is Json { writes_null = true }
 data SummaryPage { resets: List<Summary>, next: Text? }
 SummaryPage is Json { writes_null = true }
 
-data Wanted is http.Query { status: Status = :pending, from: Text = "", limit: PageSize = 50 }
+data Wanted is http.Query { status: Status = :pending, range: format.Flat<paging.Range> }
 
 // Ids are in the order of their proposals, so the oldest comes first.
 fn list(_: SignedIn<Text>, request: Request, wanted: Wanted) -> SummaryPage {
   database.read(request, state => {
     rows = state.resets.all_with_key(it => it.status, wanted.status.name)
-    page = paging.page(
-      rows,
-      "{wanted.status}-resets",
-      wanted.from,
-      wanted.limit,
-      id => has_been(state, id, wanted.status),
-      (id, reset) => {
-        Summary {
-          id,
-          setter: reset.setter,
-          status: reset.status,
-          proposed_at: reset.proposed_at,
-          day: reset.day,
-        }
-      },
-    )
-
+    page = PagedList.resets(wanted.status).page(state, rows, wanted.range.value, summarize)
     SummaryPage { resets: page.items, next: page.next }
   })
 }
 
-// A reset starts out pending, is decided at most once, and is never removed.
-fn has_been(state: State, id: Str, status: Status) -> Bool {
-  state.resets.read(id, reset => status == :pending or reset.status == status) == true
+fn summarize(id: Text, reset: Reset) -> Summary {
+  Reset { setter, status, proposed_at, day, .. } = reset
+  Summary { id, setter, status, proposed_at, day }
 }
 
 // `obstacle` is why a pending reset would be refused if it were approved now.
