@@ -16,94 +16,111 @@ pub State is saved_state.Stored {
     if @setters.get(user.id)?.token_hash != hash { fail error.new(401, code: "token_revoked") }
   }
 
+  // Each rule has three lines. The first is its check. The second has its words, and refuses a
+  // change that fails the check, naming the first rule that's broken. The third never runs. It has
+  // `stet prove` show that no route fails the check, starting from any state or from a valid one.
   fn rules(before: State, after: State, edit tx: Tx) {
     // A new table won't compile until it's listed here.
     State { setters, lines, minimums, days, resets: _, routes: _, claims: _ } = after
     is_head = tx.role == head_role
 
-    kept_staffing = tx.keeps_rule(
-      "only the head setter adds or removes a setter",
-      setters.all_changes(before.setters, (_, _, _) => is_head),
-    )
-    proved require kept_staffing
+    // state.tests breaks the rules on purpose, so its changes skip the proofs. package.stet lets no
+    // route do that.
+    spec from_any_state = not tx.skips_proof
+    spec from_valid_state = from_any_state and before.is_valid()
 
-    // Claims and resets go by name, so such a setter would share the head setter's.
-    kept_head_name = tx.keeps_rule(
-      "nobody else takes the head setter's name",
-      setters.all_changes(before.setters, (name, _, setter) => setter is none or name != head_name),
-    )
-    proved require kept_head_name
+    // A new server's state is valid (valid.stet), and every change keeps it so.
+    proved require if from_valid_state { after.is_valid() }
 
-    kept_layout = tx.keeps_rule(
-      "only the head setter lays out the wall",
-      lines.all_changes(before.lines, (_, _, _) => is_head),
-    )
-    proved require kept_layout
+    head_adds_setters = setters.all_changes(before.setters, (_, _, _) => is_head)
+    tx.guard_rule("only the head setter adds or removes a setter", head_adds_setters)
+    proved require if from_any_state { head_adds_setters }
 
-    kept_minimums = tx.keeps_rule(
-      "only the head setter chooses a minimum",
-      minimums.all_changes(before.minimums, (_, _, _) => is_head),
-    )
-    proved require kept_minimums
+    head_name_spared = spares_head_name(before, after)
+    tx.guard_rule("nobody else takes the head setter's name", head_name_spared)
+    proved require if from_any_state { head_name_spared }
 
-    kept_days = tx.keeps_rule(
-      "only the head setter makes a day or decides on it",
-      days.all_changes(before.days, (_, _, _) => is_head),
-    )
-    proved require kept_days
+    head_lays_out_wall = lines.all_changes(before.lines, (_, _, _) => is_head)
+    tx.guard_rule("only the head setter lays out the wall", head_lays_out_wall)
+    proved require if from_any_state { head_lays_out_wall }
 
-    // The first rule that's broken is the one that's reported.
-    mutual = links_are_mutual(before, after)
-    tx.guard_rule("a line is its neighbor's neighbor", mutual)
-    respected = claims_are_respected(before, after, tx.user_id, is_head)
-    tx.guard_rule("nobody takes over another setter's claim", respected)
-    exist = lines_in_use_exist(before, after)
-    tx.guard_rule("only a line that exists is in use", exist)
-    own_lines = proposes_on_own_lines(before, after, tx.user_id)
-    tx.guard_rule("a setter proposes resets only of their own lines", own_lines)
-    once = decides_once(before, after)
-    tx.guard_rule("a reset is decided once, as it was proposed", once)
-    by_head = may_decide(before, after, tx.user_id, is_head)
-    tx.guard_rule("only the head setter decides on a reset", by_head)
-    distinct = makes_no_clash(before, after)
-    tx.guard_rule("neighboring routes never share a color", distinct)
-    enough = keeps_minimums(before, after)
-    tx.guard_rule("no band drops below its minimum", enough)
-    approved = changes_wall_by_approval(before, after)
-    tx.guard_rule("the wall changes only when a reset is approved", approved)
-    whole = puts_up_whole_resets(before, after)
-    tx.guard_rule("an approved reset goes up whole, on its setter's lines", whole)
-    staffed = work_has_setters(before, after)
-    tx.guard_rule("a claim or a pending reset belongs to a setter who exists", staffed)
-    days_once = decides_days_once(before, after)
-    tx.guard_rule("a day is decided once, and keeps its name for good", days_once)
-    own_resets = may_schedule(before, after, tx.user_id, is_head)
-    tx.guard_rule("only its setter or the head setter moves a reset between days", own_resets)
-    in_step = days_match_their_resets(before, after)
-    tx.guard_rule("an open day holds only pending resets, and a cancelled one none", in_step)
+    head_sets_minimums = minimums.all_changes(before.minimums, (_, _, _) => is_head)
+    tx.guard_rule("only the head setter chooses a minimum", head_sets_minimums)
+    proved require if from_any_state { head_sets_minimums }
+
+    head_decides_days = days.all_changes(before.days, (_, _, _) => is_head)
+    tx.guard_rule("only the head setter makes a day or decides on it", head_decides_days)
+    proved require if from_any_state { head_decides_days }
+
+    mutual_links = links_are_mutual(before, after)
+    tx.guard_rule("a line is its neighbor's neighbor", mutual_links)
+    proved require if from_valid_state { mutual_links }
+
+    no_takeover = claims_are_respected(before, after, tx.user_id, is_head)
+    tx.guard_rule("nobody takes over another setter's claim", no_takeover)
+    proved require if from_valid_state { no_takeover }
+
+    no_missing_line = lines_in_use_exist(before, after)
+    tx.guard_rule("only a line that exists is in use", no_missing_line)
+    proved require if from_valid_state { no_missing_line }
+
+    own_lines_only = proposes_on_own_lines(before, after, tx.user_id)
+    tx.guard_rule("a setter proposes resets only of their own lines", own_lines_only)
+    proved require if from_any_state { own_lines_only }
+
+    reset_decided_once = decides_once(before, after)
+    tx.guard_rule("a reset is decided once, as it was proposed", reset_decided_once)
+    proved require if from_valid_state { reset_decided_once }
+
+    head_decides_resets = may_decide(before, after, tx.user_id, is_head)
+    tx.guard_rule("only the head setter decides on a reset", head_decides_resets)
+    proved require if from_any_state { head_decides_resets }
+
+    no_clash = makes_no_clash(before, after)
+    tx.guard_rule("neighboring routes never share a color", no_clash)
+    proved require if from_valid_state { no_clash }
+
+    enough_routes = keeps_minimums(before, after)
+    tx.guard_rule("no band drops below its minimum", enough_routes)
+    proved require if from_any_state { enough_routes }
+
+    approved_routes_only = changes_wall_by_approval(before, after)
+    tx.guard_rule("the wall changes only when a reset is approved", approved_routes_only)
+    proved require if from_valid_state { approved_routes_only }
+
+    whole_resets = puts_up_whole_resets(before, after)
+    tx.guard_rule("an approved reset goes up whole, on its setter's lines", whole_resets)
+    proved require if from_valid_state { whole_resets }
+
+    no_missing_setter = work_has_setters(before, after)
+    tx.guard_rule("a claim or a pending reset belongs to a setter who exists", no_missing_setter)
+    proved require if from_valid_state { no_missing_setter }
+
+    day_decided_once = decides_days_once(before, after)
+    tx.guard_rule("a day is decided once, and keeps its name for good", day_decided_once)
+    proved require if from_any_state { day_decided_once }
+
+    own_resets_only = may_schedule(before, after, tx.user_id, is_head)
+    tx.guard_rule("only its setter or the head setter moves a reset between days", own_resets_only)
+    proved require if from_any_state { own_resets_only }
+
+    days_in_step = days_match_their_resets(before, after)
+    tx.guard_rule("an open day holds only pending resets, and a cancelled one none", days_in_step)
+    proved require if from_valid_state { days_in_step }
+
     whole_days = puts_up_whole_days(before, after)
     tx.guard_rule("a day goes up with just the resets that it held", whole_days)
-
-    if tx.skips_proof { return }
-    proved require own_lines
-    proved require by_head
-    proved require enough
-    proved require days_once
-    proved require own_resets
-
-    // The others rely on a valid state. A new server has one, and every change keeps it so.
-    proved require if before.is_valid() { after.is_valid() }
-    proved require if before.is_valid() { mutual }
-    proved require if before.is_valid() { respected }
-    proved require if before.is_valid() { exist }
-    proved require if before.is_valid() { once }
-    proved require if before.is_valid() { distinct }
-    proved require if before.is_valid() { approved }
-    proved require if before.is_valid() { whole }
-    proved require if before.is_valid() { staffed }
-    proved require if before.is_valid() { in_step }
-    proved require if before.is_valid() { whole_days }
+    proved require if from_valid_state { whole_days }
   }
+}
+
+// ## Setters
+
+// Claims and resets go by name, so a setter with the head setter's would share theirs.
+fn spares_head_name(before: State, after: State) -> Bool {
+  after.setters.all_changes(before.setters, (name, _, setter) => {
+    setter is none or name != head_name
+  })
 }
 
 // ## The layout
