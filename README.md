@@ -1,38 +1,116 @@
 # Wall Reset Planner
 
-An HTTP service for one climbing gym. Setters claim lines and propose resets. The head setter approves a reset, and it goes up all at once, unless two neighbors would share a hold color or a grade band would drop below its minimum. Resets that only work together can be gathered into a setting day, and approved as one.
+This is an HTTP service that helps the staff of one climbing gym change what's on its wall. It stops two climbs of the same color from ending up side by side, and it stops the gym from running short of climbs at any level of difficulty.
+
+## The words it uses
+
+- A **setter** is someone who builds climbs. The **head setter** is the one in charge, who adds the other setters and lays out the wall.
+- A **route** is one climb. It's made of holds of one color, and has a **grade**, which says how hard it is.
+- A **line** is a place on the wall that has one route, or is bare. Two lines that are next to each other are **neighbors**, and their routes may never share a color, or climbers couldn't tell them apart.
+- A **band** is a range of similar grades, such as those for beginners. The head setter chooses each band's **minimum**, which is the fewest routes that it should have.
+- A **claim** reserves a line for one setter, who is then its **holder**.
+- A **reset** is a setter's proposal for some lines that they hold. Its **plan** gives each of them a new route or leaves it bare, and either way the old route is stripped. A reset is **pending** until it's approved, rejected or withdrawn. When the head setter approves it, it goes up all at once, unless neighbors would share a color or a band would drop below its minimum.
+- A **setting day**, or just a day, gathers resets that only work together, so that they're judged and approved as one. It's **open** until it's approved or cancelled.
 
 ## Running it
 
+The examples run in order, in one shell, from the top of this project. They need `stet`, `curl`, `jq` and `openssl`.
+
+### Start a server
+
     stet build
     export HEAD_TOKEN=$(openssl rand -hex 24)
-    tmp/main &
+    DATA=$(mktemp -d) tmp/main > server.log 2>&1 &
+    curl -s --retry 10 --retry-connrefused -o /dev/null 127.0.0.1:8080/healthz
 
-`HEAD_TOKEN` is the head setter's token, of at least 16 bytes. It can't have a line break, or a space at either end: the server would start, but the head setter couldn't sign in. The server listens on `HOST` and `PORT` (127.0.0.1:8080), and saves its data in the folder `DATA` (data/). Once it's listening, and with `jq` to read the replies:
+The last command waits until the server is listening. Its log is in server.log, and it has these settings:
 
-    as() { curl -s -H "Authorization: Bearer $1" -X "$2" "127.0.0.1:8080$3" ${4:+--json} ${4:+"$4"}; }
+- `HEAD_TOKEN` is the head setter's token, which must have at least 16 bytes. It can't have a line break, or a space at either end. The server would start with such a token, but the head setter couldn't sign in.
+- `DATA` is the folder where it saves the gym, which is data/ unless you set it. The example uses a new temporary folder, so that it starts with an empty gym.
+- `HOST` and `PORT` say where it listens, which is 127.0.0.1:8080 unless you set them.
+
+This shell function makes a request from a token, a method, a path and perhaps a body. It prints the reply, or nothing if the request succeeded and has nothing to show.
+
+    as() { curl -s -H "Authorization: Bearer $1" -X "$2" "127.0.0.1:8080$3" ${4:+--json} ${4:+"$4"} | jq -c .; }
+
+### Set up the gym
+
+The head setter adds two lines, makes them neighbors, asks for at least one beginner's route, and adds two setters. Each setter gets a token of their own.
 
     as $HEAD_TOKEN POST /lines '{"name": "cave-1"}'
     as $HEAD_TOKEN POST /lines '{"name": "cave-2"}'
     as $HEAD_TOKEN PUT /lines/cave-1/neighbors/cave-2
     as $HEAD_TOKEN PUT /bands/beginner '{"minimum": 1}'
     ANN=$(as $HEAD_TOKEN POST /setters '{"name": "ann"}' | jq -r .token)
+    BO=$(as $HEAD_TOKEN POST /setters '{"name": "bo"}' | jq -r .token)
+
+You should see the two bare lines, and then the beginner band with a `minimum` of 1 and no routes yet.
+
+### Put up a reset
+
+Ann claims both lines and proposes a route for each. (To leave a line bare, she would give `null` in place of its route.) The head setter approves her reset.
 
     as $ANN PUT /lines/cave-1/claim
     as $ANN PUT /lines/cave-2/claim
-    ID=$(as $ANN POST /resets '{"lines": {"cave-1": {"color": "red", "grade": 2}, "cave-2": null}}' | jq -r .id)
+    FIRST=$(as $ANN POST /resets '{"lines": {"cave-1": {"color": "red", "grade": 2}, "cave-2": {"color": "blue", "grade": 4}}}' | jq -r .id)
+    as $HEAD_TOKEN POST /resets/$FIRST/approve
+    as $ANN GET /lines | jq -c '.lines[]'
 
-    as $HEAD_TOKEN POST /resets/$ID/approve
-    as $ANN GET /lines
+You should see both routes on the wall. The approval has also released Ann's claims.
 
-A reset gives each of its lines a new route, or `null` to leave it bare. Either way, the old route is stripped.
+```text
+{"name":"cave-1","neighbors":["cave-2"],"route":{"color":"red","grade":2},"claimed_by":null}
+{"name":"cave-2","neighbors":["cave-1"],"route":{"color":"blue","grade":4},"claimed_by":null}
+```
 
-To put it up as part of a setting day instead of approving it alone:
+### Put up two resets as one day
 
-    as $HEAD_TOKEN POST /days '{"name": "tue"}'
-    as $ANN PUT /days/tue/resets/$ID
-    as $HEAD_TOKEN GET /days/tue
-    as $HEAD_TOKEN POST /days/tue/approve "{\"resets\": [\"$ID\"]}"
+Now Ann wants a blue route on cave-1, and Bo wants a red one on cave-2. The head setter tries to approve each reset alone.
+
+    as $ANN PUT /lines/cave-1/claim
+    ANNS=$(as $ANN POST /resets '{"lines": {"cave-1": {"color": "blue", "grade": 5}}}' | jq -r .id)
+    as $BO PUT /lines/cave-2/claim
+    BOS=$(as $BO POST /resets '{"lines": {"cave-2": {"color": "red", "grade": 1}}}' | jq -r .id)
+    as $HEAD_TOKEN POST /resets/$ANNS/approve
+    as $HEAD_TOKEN POST /resets/$BOS/approve
+
+You should see both refused, since each new route would have the color of the old one beside it.
+
+```text
+{"error":"same_color","message":"cave-1 and cave-2 would be neighbors with the same color"}
+{"error":"same_color","message":"cave-2 and cave-1 would be neighbors with the same color"}
+```
+
+Both resets are still pending. So the head setter makes a day, each setter puts their reset in it, and the head setter looks at its preview, which is the wall as the day would leave it.
+
+    as $HEAD_TOKEN POST /days '{"name": "tue"}' | jq -r .status
+    as $ANN PUT /days/tue/resets/$ANNS
+    as $BO PUT /days/tue/resets/$BOS
+    as $HEAD_TOKEN GET /days/tue | jq -c '.preview | .clashes, .bands[0]'
+
+You should see that the day is open, that no colors clash, and that beginners would still have their one route.
+
+```text
+open
+[]
+{"name":"beginner","minimum":1,"routes":1,"after":1,"blocks":false}
+```
+
+The head setter approves the day. They name the resets that they looked over, so that no other can be slipped in.
+
+    as $HEAD_TOKEN POST /days/tue/approve "{\"resets\": [\"$ANNS\", \"$BOS\"]}"
+    as $ANN GET /lines | jq -c '.lines[]'
+
+You should see that the colors have swapped.
+
+```text
+{"name":"cave-1","neighbors":["cave-2"],"route":{"color":"blue","grade":5},"claimed_by":null}
+{"name":"cave-2","neighbors":["cave-1"],"route":{"color":"red","grade":1},"claimed_by":null}
+```
+
+When you've finished, stop the server.
+
+    kill $!
 
 ## The API
 
