@@ -114,6 +114,8 @@ When you've finished, stop the server.
 
 ## The API
 
+A request carries its setter's token as `Authorization: Bearer TOKEN`. Bodies and replies are JSON.
+
 | Request | Who | What it does |
 |-|-|-|
 | `GET /setters` | any setter | Lists the setters that the head setter has added |
@@ -156,9 +158,9 @@ When you've finished, stop the server.
   - A repeat of `POST /setters` gets 409 `already_done`, since a token is shown only once.
   - A write that was refused doesn't use up its key, so its repeat is tried afresh.
   - A setter who is removed and added again starts with no keys, so a write that they repeat from before is done afresh.
-  - For a day after an upgrade, a repeat gets 409 `already_done` if the earlier version didn't keep its reply. That's a proposal whose reply was over 2,000 bytes, made while memory was half full.
-  - When memory is nearly full, a repeat whose body is over 64 KiB can get 503, unless it's a proposal that this version accepted. The approval of a day of 1,900 resets is that large. The key is kept, so send it again.
+  - When memory is nearly full, a repeat whose body is over 64 KiB can get 503, unless it's a proposal. The approval of a day of 1,900 resets is that large. The key is kept, so send it again.
   - An overloaded server can drop any request, or refuse it with 500, 503 or 507, as when dozens of large proposals arrive at once and memory is full. The key is kept then too.
+  - If you upgrade from a build that's older than commit 7273a01, the keys that it saved last out their 24 hours, with two gaps. A large proposal can get the 503 above. And a proposal gets 409 `already_done` if its reply was over 2,000 bytes and it was made while memory was half full.
 
 ## Limits
 
@@ -170,6 +172,16 @@ When you've finished, stop the server.
 - History is limited only by the server's memory, since days and decided resets are kept there for good. About 700 resets of 1,900 lines fill 256 MB, and writes then get 507. Setters are trusted staff, and have no quota on claims or resets.
 
 ## What's proved
+
+In short, a computer has checked these things for every request that a setter could make, and not just for some examples:
+
+- Neighbors never end up with the same color.
+- No reset or day takes a band below its minimum, or takes it lower if it's already short.
+- Routes change only when the head setter approves, and then the whole reset or day goes up.
+- A line has one holder at most, and a setter's reset changes only lines that they hold.
+- The rules don't get in the way: when the head setter approves a pending reset that breaks none of them and is in no day, it isn't turned down.
+
+The proofs cover what the server decides once it knows who is asking and for what. Signing in, reading a request, wording a reply, paging, retries and surviving a crash are only tested. The rest of this page gives the exact terms, and `stet prove` checks the proofs again.
 
 ### What always holds
 
@@ -187,7 +199,7 @@ No request can break these rules. They're also checked before each change is sav
 
 ### When a request goes through, and what it does
 
-A server that refused everything would keep those rules, so the ones below are proved too. A plan is *sound* if, with all of it up, no neighbors would share a color, and no band would both have fewer routes than before and be under its minimum (src/soundness.stet).
+A server that refused everything would keep those rules, so the ones below are proved too. A plan is *sound* if, with all of it up, no neighbors would share a color, and no band would both have fewer routes than before and be under its minimum (src/soundness.stet). A dagger (†) marks what's proved of the function that does the work, where it's only tested that the request uses that function rightly.
 
 **Claims**
 
@@ -219,21 +231,22 @@ A server that refused everything would keep those rules, so the ones below are p
 
 ### Where the proofs stop
 
-- † marks what's proved of the function that does the work. That the request uses that function rightly is only tested.
 - Unless a rule above says so, it isn't proved that a request does nothing else that its caller may do. For example, it's only tested that a handover by the head setter leaves the minimums alone.
 - Adding a setter first clears that name's old idempotency keys. That this step leaves tokens, minimums and neighbors alone is only tested.
 - A proof begins once the caller is signed in and the request is read, and ends before the change is saved and the reply is sent. So a change that's proved to go through can still fail on a full disk, full memory, a time limit or a panic. That a read succeeds is only tested.
 - A request under an idempotency key that's been used is answered without being done again. So a repeated handover can get 204 though the line has since changed hands.
-- The proofs start from a new gym. Nothing checks the data that an earlier version saved.
+- The proofs start from a new gym. If the server is started on data that a different build of it saved, nothing checks that this data keeps the rules.
 - They take the store library's word for how data is kept and counted.
 
 ## What's only tested
 
-- Sign-in: which token is whose, and that a token stops working when its setter is removed, even in a write that has begun, or when the server restarts with a new `HEAD_TOKEN`. The server doesn't start with a missing or short one.
-- That tokens are never saved or logged, and that no reply to anyone else depends on a setter's token.
-- That a request is read and answered correctly, including each refusal's code and which obstacle is named, and that valid requests to add or remove a setter or to change the layout are accepted. Generated runs make every kind of change on both the server and a plain model of a four-line gym, and compare what they show after each.
-- Which clashes and bands a preview names, its counts, and the order of its clashes and of a day's resets. The generated runs compare those too.
-- That a page carries on from its `next`, and that a bad `from` is refused. Generated runs page through every list while it changes, and try each `next` damaged, and on the other lists.
-- That a repeated write gets its first reply and isn't done twice, and that a new setter inherits no idempotency keys from a removed one with their name. Generated runs repeat every kind of write at many sizes, and test/full_memory.stet repeats proposals of up to 1 MiB on the built server, all the way until its memory is full.
-- That requests made at the same time take effect one after another, and that a crash or a disk fault leaves a reset or a day all up or all down, and a handed line with its old holder or its new.
-- The limits on size. test/largest.stet resets a wall of 2,000 lines on the built server, puts up days of 2,000 resets, pages through them, hands every line over, and sends it bodies of 1 MiB and of one byte more.
+`stet test --scripts` tries these on examples, many of them generated. They aren't proved.
+
+- Each token signs in its own setter. It stops working when they're removed, even in a write that has begun, and the head setter's stops when the server restarts with a new `HEAD_TOKEN`. The server doesn't start with a missing or short one.
+- Tokens are never saved or logged, and no reply to anyone else depends on a setter's token.
+- A request is read and answered correctly, including each refusal's code and which obstacle is named. Valid requests to add or remove a setter, or to change the layout, are accepted. Generated runs make every kind of change on both the server and a plain model of a four-line gym, and compare what they show after each.
+- A preview names the right clashes and bands, with the right counts. Its clashes and a day's resets are in the right order. The generated runs compare those too.
+- A page carries on from its `next`, and a bad `from` is refused. Generated runs page through every list while it changes, and try each `next` damaged, and on the other lists.
+- A repeated write gets its first reply and isn't done twice, until its key expires. Each setter has their own keys, and a new setter inherits none from a removed one with their name. Generated runs repeat every kind of write at many sizes, and test/full_memory.stet repeats proposals of up to 1 MiB on the built server, all the way until its memory is full.
+- Requests that are made at the same time take effect one after another. A crash or a disk fault leaves a reset or a day all up or all down, and a handed line with its old holder or its new.
+- The limits on size hold, and the server works at them. test/largest.stet resets a wall of 2,000 lines on the built server, puts up days of 2,000 resets, pages through them, hands every line over, and sends it bodies of 1 MiB and of one byte more.
