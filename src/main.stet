@@ -1,7 +1,9 @@
 // A service where a climbing gym's setters claim lines and get resets approved. state.stet has the
-// stored data, and access.stet says who is who.
+// stored data, and access.stet says who is who. Each feature has its handlers in a file such as
+// resets_api.stet, and its changes in one such as resets.stet.
 //
-// NOTES.md lists what must never happen. rules.stet stops each of those, whichever route tries.
+// NOTES.md lists what must always hold. rules.stet holds the stored data to it, whichever route
+// makes a change.
 
 import cores
 import keys { Keys }

@@ -189,7 +189,7 @@ test "a proposal's key can't be used for other lines" with scenarios {
   })
 }
 
-// Stands in for the earlier version, which kept a proposal's key with its whole body and reply.
+// Stands in for an old build, which kept a proposal's key with its whole body and reply.
 fn serve_as_before() {
   token = Keys.get("HEAD_TOKEN") else panic("HEAD_TOKEN isn't set")
   port = settings.port("PORT") else panic("PORT isn't set")
